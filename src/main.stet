@@ -1,0 +1,45 @@
+// The command: reads the drawings, and prints what it found in them.
+import cli
+import io
+import system
+import ./silhouette { Silhouette }
+
+// Carves a hedge that shows a different silhouette from each side.
+data Options {
+  front: cli.File,  // the silhouette from the front, drawn with # and .
+  side: cli.File,   // the silhouette from the right-hand side
+  top: cli.File?,   // the silhouette from above, with the front at the bottom
+}
+
+Options is cli.Cli { front as "FRONT", side as "SIDE", top as "TOP" }
+
+// Each case holds the message for the user.
+type Failure = bad_input(Text) | write_failed(Text)
+
+fn read_silhouette(file: cli.File) -> Silhouette {
+  drawing = io.read_text(file.path()) catch e { fail Failure.bad_input(e.unquoted()) }
+  silhouette.parse(drawing) catch e { fail Failure.bad_input("{file.text()}: {e.message()}") }
+}
+
+fn run(options: Options) {
+  var drawings: List<Silhouette> = [read_silhouette(options.front), read_silhouette(options.side)]
+  if options.top is some(file) { drawings.push(read_silhouette(file)) }
+  sizes = drawings.map(drawing => "{drawing.width()} by {drawing.height()}\n")
+  io.write_stdout(sizes.join("")) catch e { fail Failure.write_failed(e.unquoted()) }
+}
+
+fn report_error(exit_code: u8, message: Str) -> u8 {
+  io.report(exit_code, "hedge: {system.unquoted_line(message)}")
+}
+
+fn main() -> u8 {
+  options = cli.read<Options>("hedge") catch e { return cli.report(e) }
+  run(options) catch failure {
+    return match failure {
+      :bad_input(message) => report_error(2, message)
+      :write_failed(message) => report_error(3, message)
+    }
+  }
+
+  0
+}

@@ -1,0 +1,64 @@
+// A silhouette is drawn as text, with # for a filled square, and . or a space for an empty one.
+
+// A place in a drawing. Rows and columns count from 1 at the top left of the file, as in an editor.
+pub data Square { row: Int, column: Int }
+
+// The four edges are those of the filled squares, so blank margins make no difference.
+pub type Silhouette {
+  lines: List<List<Bool>>,
+  pub readonly top: Size,
+  pub readonly bottom: Size,
+  pub readonly left: Size,
+  pub readonly right: Size,
+} where 1 <= top <= bottom <= lines.size and 1 <= left <= right
+
+pub type DrawingError = bad_character(Square) | blank
+
+pub fn DrawingError.message(self) -> Text {
+  match self {
+    :bad_character(at) => "row {at.row}, column {at.column}: expected #, . or a space"
+    :blank => "the drawing has no # squares"
+  }
+}
+
+// Lines may differ in length. What's past the end of a line is empty.
+pub fn parse(drawing: Str) -> Silhouette {
+  var lines = List<List<Bool>>()
+  for index, line in drawing.trim_prefix("\u{feff}").lines() {
+    if line.bytes.find_where(byte => byte is not '#' | '.' | ' ') is some(at) {
+      fail DrawingError.bad_character(Square { row: index + 1, column: at + 1 })
+    }
+
+    lines.push(line.bytes.map(byte => byte == '#'))
+  }
+
+  top = lines.find_where(line => line.has(true)) else fail DrawingError.blank
+  bottom = lines.find_last_where(line => line.has(true)) else fail DrawingError.blank
+  left = lines.filter_map(line => line.find(true)).min() else fail DrawingError.blank
+  right = lines.filter_map(line => line.find_last_where(is_filled => is_filled)).max()
+    else fail DrawingError.blank
+  Silhouette { lines, top: top + 1, bottom: bottom + 1, left: left + 1, right: right + 1 }
+}
+
+pub fn Silhouette.width(self) -> Size { @right - @left + 1 }
+pub fn Silhouette.height(self) -> Size { @bottom - @top + 1 }
+
+pub fn Silhouette.has(self, square: Square) -> Bool {
+  @top <= square.row <= @bottom
+    and @left <= square.column <= @right
+    and @lines[square.row - 1].get(square.column - 1) == true
+}
+
+// Returns the filled squares, in reading order.
+pub fn Silhouette.squares(self) -> List<Square> {
+  claim every square: Square { result.has(square) == @has(square) }
+
+  var squares = List<Square>()
+  for row in @top..@bottom + 1 {
+    for column in @left..@right + 1 {
+      if @has(Square { row, column }) { squares.push(Square { row, column }) }
+    }
+  }
+
+  squares
+}

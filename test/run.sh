@@ -1,0 +1,14 @@
+#!/bin/sh
+# Tests the output and exit codes of the built program, $PROGRAM. It runs in an empty folder.
+set -e
+
+printf '#.\n##\n' > ell
+"$PROGRAM" ell ell > printed
+grep -q '2 by 2' printed
+
+code=0
+"$PROGRAM" ell lost 2> errors || code=$?
+test "$code" = 2
+grep -q 'no such file or folder' errors
+
+"$PROGRAM" --help | grep -q usage
