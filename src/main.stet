@@ -1,7 +1,8 @@
-// The command: reads the drawings, and prints what it found in them.
+// The command: reads the drawings, and says how many cubes fit them all.
 import cli
 import io
 import system
+import ./plan { Drawings, Plan }
 import ./silhouette { Silhouette }
 
 // Carves a hedge that shows a different silhouette from each side.
@@ -22,10 +23,14 @@ fn read_silhouette(file: cli.File) -> Silhouette {
 }
 
 fn run(options: Options) {
-  var drawings: List<Silhouette> = [read_silhouette(options.front), read_silhouette(options.side)]
-  if options.top is some(file) { drawings.push(read_silhouette(file)) }
-  sizes = drawings.map(drawing => "{drawing.width()} by {drawing.height()}\n")
-  io.write_stdout(sizes.join("")) catch e { fail Failure.write_failed(e.unquoted()) }
+  drawings = Drawings {
+    front: read_silhouette(options.front),
+    side: read_silhouette(options.side),
+    top: if options.top is some(file) { read_silhouette(file) } else { none },
+  }
+
+  summary = "{Plan(drawings).allowed_cubes().size} cubes\n"
+  io.write_stdout(summary) catch e { fail Failure.write_failed(e.unquoted()) }
 }
 
 fn report_error(exit_code: u8, message: Str) -> u8 {

@@ -16,7 +16,7 @@ fn refusal(message: Str) -> CommandResult {
 
 test "it reads two or three drawings" with scenarios {
   with_drawings(() => {
-    expect run_command("ell tee") == CommandResult { stdout: "2 by 3\n3 by 3\n" }
+    expect run_command("ell tee") == CommandResult { stdout: "6 cubes\n" }
     expect run_command("ell tee ell").exit_code == 0
     expect run_command("ell").exit_code == 2
     expect run_command("ell tee ell tee").exit_code == 2

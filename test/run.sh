@@ -4,7 +4,7 @@ set -e
 
 printf '#.\n##\n' > ell
 "$PROGRAM" ell ell > printed
-grep -q '2 by 2' printed
+grep -q '5 cubes' printed
 
 code=0
 "$PROGRAM" ell lost 2> errors || code=$?

@@ -1,0 +1,26 @@
+// The space that the hedge grows in, and how it looks from each viewing direction.
+
+// Seen from the front, x runs to the right, y runs away and z runs up. A cube with z of 0 stands on
+// the ground.
+pub data Cube { x: Int, y: Int, z: Int }
+
+// The side is the right-hand one. From the top, the front is at the bottom of the picture.
+pub type View = front | side | top
+
+// Where something appears in a view, measured in cubes to the right and upward.
+pub data Spot { across: Int, up: Int }
+
+pub fn View.spot_of(self, cube: Cube) -> Spot {
+  match self {
+    :front => Spot { across: cube.x, up: cube.z }
+    :side => Spot { across: cube.y, up: cube.z }
+    :top => Spot { across: cube.x, up: cube.y }
+  }
+}
+
+// The uncarved block, which has a corner at the origin.
+pub data Block { width: Size, depth: Size, height: Size }
+
+pub fn Block.has(self, cube: Cube) -> Bool {
+  0 <= cube.x < @width and 0 <= cube.y < @depth and 0 <= cube.z < @height
+}

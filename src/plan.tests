@@ -1,0 +1,19 @@
+import ./samples { cubes_at, three, two }
+
+test "the front runs along x, and the side along y" {
+  expect Plan(two("#./##", ".#/##")).allowed_cubes()
+    == cubes_at([(0, 0, 0), (1, 0, 0), (0, 1, 0), (1, 1, 0), (0, 1, 1)])
+}
+
+test "the bottom of the top drawing is the front of the hedge" {
+  expect Plan(three("##", "##", ".#/##")).allowed_cubes()
+    == cubes_at([(0, 0, 0), (1, 0, 0), (1, 1, 0)])
+}
+
+test "a smaller top drawing is centered" {
+  expect Plan(three("#####", "###", "#")).allowed_cubes() == cubes_at([(2, 1, 0)])
+}
+
+test "drawings of different heights both stand on the ground, whatever their margins" {
+  expect Plan(two("..##/..#./....", "./#")).allowed_cubes() == cubes_at([(0, 0, 0)])
+}
