@@ -4,6 +4,24 @@
 // the ground.
 pub data Cube { x: Int, y: Int, z: Int }
 
+// Whether the two meet face to face. An edge or a corner can't hold anything up.
+pub spec fn touches(a: Cube, b: Cube) -> Bool {
+  (a.x - b.x).abs() + (a.y - b.y).abs() + (a.z - b.z).abs() == 1
+}
+
+pub fn Cube.neighbors(self) -> [Cube; 6] {
+  claim every other: Cube { result.has(other) == touches(self, other) }
+
+  [
+    Cube { ..self, z: @z - 1 },
+    Cube { ..self, x: @x - 1 },
+    Cube { ..self, x: @x + 1 },
+    Cube { ..self, y: @y - 1 },
+    Cube { ..self, y: @y + 1 },
+    Cube { ..self, z: @z + 1 },
+  ]
+}
+
 // The side is the right-hand one. From the top, the front is at the bottom of the picture.
 pub type View = front | side | top
 

@@ -2,6 +2,7 @@
 import cli
 import io
 import system
+import ./hedge { Hedge }
 import ./plan { Drawings, Plan }
 import ./silhouette { Silhouette }
 
@@ -29,7 +30,7 @@ fn run(options: Options) {
     top: if options.top is some(file) { read_silhouette(file) } else { none },
   }
 
-  summary = "{Plan(drawings).allowed_cubes().size} cubes\n"
+  summary = "{Hedge.grow(Plan(drawings).allowed_cubes()).size()} cubes\n"
   io.write_stdout(summary) catch e { fail Failure.write_failed(e.unquoted()) }
 }
 

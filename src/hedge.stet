@@ -1,0 +1,126 @@
+// A set of cubes in which none floats. No other module can make or change one.
+import ./cubes { Cube, touches }
+
+// Each piece has one root, which stands on the ground and has a rank of 0. Every other cube touches
+// one of a lower rank, so following the ranks downward always ends on the ground.
+pub type Hedge { ranks: Map<Cube, Size> }
+  claim every cube, rank in @ranks { is_held(@ranks, cube, rank) }
+
+spec fn is_held(ranks: Map<Cube, Size>, cube: Cube, rank: Int) -> Bool {
+  if rank == 0 { return cube.z == 0 }
+  any other, lower in ranks { touches(cube, other) and lower < rank }
+}
+
+// The way down from a cube to its root, for the proof below.
+spec fn way_down(hedge: Hedge, cube: Cube) -> [Cube] {
+  decreases hedge.ranks.get(cube) else 0
+
+  rank = hedge.ranks.get(cube) else return [cube]
+  if rank == 0 { return [cube] }
+  next = hedge.ranks.keys().first_where(
+    other => touches(cube, other) and hedge.ranks.get(other) is some(lower) and lower < rank
+  ) else return [cube]
+  [cube] + way_down(hedge, next)
+}
+
+// From any cube of any hedge, there's a way to the ground through cubes that meet face to face.
+pub proof fn nothing_floats(hedge: Hedge, cube: Cube) {
+  require hedge.has(cube)
+
+  spec way = way_down(hedge, cube)
+  claim way.size > 0 and way[0] == cube and way[way.size - 1].z == 0
+  claim every step in way { hedge.has(step) }
+  claim every i in 1..way.size { touches(way[i - 1], way[i]) }
+}
+
+pub fn Hedge.has(self, cube: Cube) -> Bool { @ranks.has(cube) }
+pub fn Hedge.size(self) -> Size { @ranks.size }
+pub fn Hedge.piece_count(self) -> Int { @ranks.count((_, rank) => rank == 0) }
+
+pub fn Hedge.cubes(self) -> List<Cube> {
+  claim every cube: Cube { result.has(cube) == @has(cube) }
+
+  @ranks.keys()
+}
+
+// Whether the cube would be held up if it were added to the hedge.
+pub spec fn can_hold(hedge: Hedge, cube: Cube) -> Bool {
+  cube.z == 0 or any other: Cube { hedge.has(other) and touches(other, cube) }
+}
+
+// Grows up from the ground into as much of the room as it can reach. A piece's root is the first of
+// its ground cubes in the room's order.
+pub fn Hedge.grow(room: Set<Cube>) -> Hedge {
+  claim every cube: Cube {
+    if result.has(cube) { room.has(cube) }
+  }
+
+  claim every cube in room {
+    if can_hold(result, cube) { result.has(cube) }
+  }
+
+  var ranks = Map<Cube, Size>()
+  for root in room {
+    if root.z == 0 and not ranks.has(root) { grow_piece(edit ranks, root, room) }
+  }
+
+  Hedge { ranks }
+}
+
+spec fn is_sound(ranks: Map<Cube, Size>, room: Set<Cube>) -> Bool {
+  every cube, rank in ranks { room.has(cube) and is_held(ranks, cube, rank) }
+}
+
+spec fn has_spread(ranks: Map<Cube, Size>, cube: Cube, room: Set<Cube>) -> Bool {
+  every other in room {
+    if touches(cube, other) { ranks.has(other) }
+  }
+}
+
+// A breadth-first search, so a cube's rank is its distance from the root.
+fn grow_piece(edit ranks: Map<Cube, Size>, root: Cube, room: Set<Cube>) {
+  proved require root.z == 0 and room.has(root) and not ranks.has(root)
+  proved require is_sound(ranks, room) and every cube, _ in ranks { has_spread(ranks, cube, room) }
+  claim is_sound(ranks, room) and every cube, _ in ranks { has_spread(ranks, cube, room) }
+  claim ranks.has(root) and every cube, _ in old ranks { ranks.has(cube) }
+
+  ranks[root] = 0
+  var queue: List<Cube> = [root], done = 0
+  while done < queue.size {
+    invariant is_sound(ranks, room) and every cube in queue { ranks.has(cube) }
+    invariant every cube, _ in ranks { queue[done..].has(cube) or has_spread(ranks, cube, room) }
+    invariant ranks.has(root) and every cube, _ in old ranks { ranks.has(cube) }
+
+    sprout(edit ranks, queue[done], room, edit queue)
+    done += 1
+  }
+}
+
+// Grows into the free room around one cube, and adds the new cubes to the queue.
+fn sprout(edit ranks: Map<Cube, Size>, tip: Cube, room: Set<Cube>, edit queue: List<Cube>) {
+  proved require is_sound(ranks, room) and ranks.has(tip)
+  claim is_sound(ranks, room) and has_spread(ranks, tip, room)
+  claim (old queue).is_prefix_of(queue)
+  claim every cube: Cube {
+    ranks.has(cube) == ((old ranks).has(cube) or queue[old queue.size..].has(cube))
+  }
+
+  rank = ranks[tip]
+  neighbors = tip.neighbors()
+  for done, neighbor in neighbors {
+    invariant is_sound(ranks, room) and ranks.get(tip) == rank
+    invariant (old queue).is_prefix_of(queue)
+    invariant every cube: Cube {
+      ranks.has(cube) == ((old ranks).has(cube) or queue[old queue.size..].has(cube))
+    }
+
+    invariant every cube in neighbors[..done] {
+      if room.has(cube) { ranks.has(cube) }
+    }
+
+    if room.has(neighbor) and not ranks.has(neighbor) {
+      ranks[neighbor] = rank + 1
+      queue.push(neighbor)
+    }
+  }
+}
