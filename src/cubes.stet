@@ -36,9 +36,36 @@ pub fn View.spot_of(self, cube: Cube) -> Spot {
   }
 }
 
+// Returns the coordinate that the view hides.
+pub fn View.along_of(self, cube: Cube) -> Int {
+  match self {
+    :front => cube.y
+    :side => cube.x
+    :top => cube.z
+  }
+}
+
+pub fn View.cube_at(self, spot: Spot, along: Int) -> Cube {
+  claim @spot_of(result) == spot and @along_of(result) == along
+
+  match self {
+    :front => Cube { x: spot.across, y: along, z: spot.up }
+    :side => Cube { x: along, y: spot.across, z: spot.up }
+    :top => Cube { x: spot.across, y: spot.up, z: along }
+  }
+}
+
 // The uncarved block, which has a corner at the origin.
 pub data Block { width: Size, depth: Size, height: Size }
 
 pub fn Block.has(self, cube: Cube) -> Bool {
   0 <= cube.x < @width and 0 <= cube.y < @depth and 0 <= cube.z < @height
+}
+
+pub fn Block.length_along(self, view: View) -> Size {
+  match view {
+    :front => @depth
+    :side => @width
+    :top => @height
+  }
 }

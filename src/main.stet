@@ -1,9 +1,10 @@
-// The command: reads the drawings, and says how many cubes fit them all.
+// The command: reads the drawings, carves the hedge and prints the report.
 import cli
 import io
 import system
-import ./hedge { Hedge }
 import ./plan { Drawings, Plan }
+import ./report
+import ./sculpture
 import ./silhouette { Silhouette }
 
 // Carves a hedge that shows a different silhouette from each side.
@@ -30,7 +31,7 @@ fn run(options: Options) {
     top: if options.top is some(file) { read_silhouette(file) } else { none },
   }
 
-  summary = "{Hedge.grow(Plan(drawings).allowed_cubes()).size()} cubes\n"
+  summary = report.describe(sculpture.carve(Plan(drawings)))
   io.write_stdout(summary) catch e { fail Failure.write_failed(e.unquoted()) }
 }
 

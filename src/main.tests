@@ -16,7 +16,17 @@ fn refusal(message: Str) -> CommandResult {
 
 test "it reads two or three drawings" with scenarios {
   with_drawings(() => {
-    expect run_command("ell tee") == CommandResult { stdout: "6 cubes\n" }
+    expect run_command("ell tee") == CommandResult {
+      stdout: """
+        The hedge has 6 cubes, in 1 piece.
+
+        Front: 0 of 4 squares missing
+
+        Side: 0 of 5 squares missing
+
+        """,
+    }
+
     expect run_command("ell tee ell").exit_code == 0
     expect run_command("ell").exit_code == 2
     expect run_command("ell tee ell tee").exit_code == 2

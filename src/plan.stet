@@ -29,6 +29,14 @@ pub fn Placement.square_of(self, cube: Cube) -> Square {
   }
 }
 
+// Returns where a square of the drawing appears in the view.
+pub fn Placement.spot_of(self, square: Square) -> Spot {
+  Spot {
+    across: @corner.across + (square.column - @silhouette.left),
+    up: @corner.up + (@silhouette.bottom - square.row),
+  }
+}
+
 pub spec fn is_inside(placement: Placement, cube: Cube) -> Bool {
   any square: Square {
     lines_up(placement, cube, square) and placement.silhouette.has(square)
@@ -74,6 +82,24 @@ pub fn Plan.allows(self, cube: Cube) -> Bool {
   claim result == fits(self, cube)
 
   @block.has(cube) and @placements.all(placement => placement.covers(cube))
+}
+
+// Whether the other silhouettes rule out every cube that could supply this square.
+pub fn Plan.has_conflict(self, placement: Placement, square: Square) -> Bool {
+  claim result == not any cube: Cube { fits(self, cube) and lines_up(placement, cube, square) }
+
+  spot = placement.spot_of(square)
+  for along in 0..@block.length_along(placement.view) {
+    invariant every cube: Cube {
+      if fits(self, cube) and lines_up(placement, cube, square) {
+        placement.view.along_of(cube) >= along
+      }
+    }
+
+    if @allows(placement.view.cube_at(spot, along)) { return false }
+  }
+
+  true
 }
 
 // Returns what's left of the block once each silhouette has been cut through it. Some of it may

@@ -1,0 +1,37 @@
+// A hedge together with the plan that it was carved to, and the squares that it fails to show.
+import ./cubes { Cube }
+import ./hedge { Hedge, can_hold }
+import ./plan { Placement, Plan, fits, lines_up }
+import ./silhouette { Square }
+
+pub type Sculpture { pub readonly plan: Plan, pub readonly hedge: Hedge }
+  // No cube shows outside any silhouette.
+  claim every cube: Cube {
+    if @hedge.has(cube) { fits(@plan, cube) }
+  }
+
+pub fn carve(take plan: Plan) -> Sculpture {
+  claim result.plan == old plan
+
+  // Nothing is cut away unless it would show outside a silhouette or float.
+  claim every cube: Cube {
+    if fits(old plan, cube) and can_hold(result.hedge, cube) { result.hedge.has(cube) }
+  }
+
+  Sculpture { hedge: Hedge.grow(plan.allowed_cubes()), plan }
+}
+
+pub spec fn supplies(hedge: Hedge, placement: Placement, square: Square) -> Bool {
+  any cube: Cube { hedge.has(cube) and lines_up(placement, cube, square) }
+}
+
+// Returns the squares of one silhouette that no cube supplies, in reading order.
+pub fn missing_squares(hedge: Hedge, placement: Placement) -> List<Square> {
+  claim every square: Square {
+    result.has(square)
+      == (placement.silhouette.has(square) and not supplies(hedge, placement, square))
+  }
+
+  shown = Set.of(hedge.cubes().map(cube => placement.square_of(cube)))
+  placement.silhouette.squares().filter(square => not shown.has(square))
+}

@@ -1,0 +1,19 @@
+import ./model { Sketch }
+import ./samples { drawings_of, places_of, stencils_of, texts_of }
+
+test "the cubes and the missing squares match the model" (
+  front: Sketch,
+  side: Sketch,
+  top: Sketch?,
+) {
+  texts = texts_of(front, side, top) else return
+  sculpture = carve(Plan(drawings_of(texts)))
+  stencils = stencils_of(sculpture.plan, texts)
+  expected = model.carved(stencils)
+  expect places_of(sculpture.hedge) == expected
+  for view, placement in sculpture.plan.placements {
+    missing = missing_squares(sculpture.hedge, placement)
+    expect missing.map(square => (square.row, square.column))
+      == model.missing(expected, view, stencils[view])
+  }
+}
