@@ -1,20 +1,26 @@
-// The command: reads the drawings, carves the hedge and prints the report.
+// The command: reads the drawings, carves the hedge, prints the report and saves the frames.
 import cli
 import io
 import system
+import ./camera { Pose }
 import ./plan { Drawings, Plan }
+import ./render
 import ./report
-import ./sculpture
+import ./sculpture { Sculpture }
 import ./silhouette { Silhouette }
 
 // Carves a hedge that shows a different silhouette from each side.
 data Options {
-  front: cli.File,  // the silhouette from the front, drawn with # and .
-  side: cli.File,   // the silhouette from the right-hand side
-  top: cli.File?,   // the silhouette from above, with the front at the bottom
+  front: cli.File,          // the silhouette from the front, drawn with # and .
+  side: cli.File,           // the silhouette from the right-hand side
+  top: cli.File?,           // the silhouette from above, with the front at the bottom
+  out: cli.File?,           // save the frames and report.txt in this folder
+  size: render.Side = 480,  // the width and height of a frame
 }
 
-Options is cli.Cli { front as "FRONT", side as "SIDE", top as "TOP" }
+Options is cli.Cli {
+  front as "FRONT", side as "SIDE", top as "TOP", out as "-o --out FOLDER", size as "--size PIXELS"
+}
 
 // Each case holds the message for the user.
 type Failure = bad_input(Text) | write_failed(Text)
@@ -24,6 +30,17 @@ fn read_silhouette(file: cli.File) -> Silhouette {
   silhouette.parse(drawing) catch e { fail Failure.bad_input("{file.text()}: {e.message()}") }
 }
 
+fn save(folder: Path, finished: Sculpture, summary: Str, options: Options) {
+  io.make_folders(folder)
+  scene = render.Scene(finished)
+  for number, placement in finished.plan.placements {
+    picture = scene.picture(Pose.revealing(placement.view), options.size)
+    io.save("{folder}/frame-{number.zero_pad(4)}.ppm", picture, durable: false)
+  }
+
+  io.save("{folder}/report.txt", summary)
+}
+
 fn run(options: Options) {
   drawings = Drawings {
     front: read_silhouette(options.front),
@@ -31,7 +48,14 @@ fn run(options: Options) {
     top: if options.top is some(file) { read_silhouette(file) } else { none },
   }
 
-  summary = report.describe(sculpture.carve(Plan(drawings)))
+  finished = sculpture.carve(Plan(drawings))
+  summary = report.describe(finished)
+  if options.out is some(folder) {
+    save(folder.path(), finished, summary, options) catch e {
+      fail Failure.write_failed(e.unquoted())
+    }
+  }
+
   io.write_stdout(summary) catch e { fail Failure.write_failed(e.unquoted()) }
 }
 

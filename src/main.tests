@@ -1,5 +1,5 @@
 // These tests run the real main on a simulated machine.
-import server/scenarios { CommandResult, run_command }
+import server/scenarios { CommandResult, read_file, read_file_bytes, run_command }
 
 fn with_drawings(scene: fn()) {
   scenarios.run(
@@ -38,5 +38,14 @@ test "a drawing that can't be read is named" with scenarios {
     expect run_command("ell lost") == refusal("lost: no such file or folder")
     expect run_command("typo ell") == refusal("typo: row 1, column 2: expected #, . or a space")
     expect run_command("ell ell blank") == refusal("blank: the drawing has no # squares")
+  })
+}
+
+test "the frames and the report are saved in the folder" with scenarios {
+  with_drawings(() => {
+    printed = run_command("ell tee --out a/b --size 16").stdout
+    expect read_file("a/b/report.txt") == printed
+    expect read_file_bytes("a/b/frame-0001.ppm") is some(ppm) and ppm.starts_with("P6\n16 16\n")
+    expect run_command("ell tee --out ell").exit_code == 3
   })
 }
