@@ -2,12 +2,13 @@
 import cli
 import io
 import system
-import ./camera { Pose }
+import ./output
 import ./plan { Drawings, Plan }
 import ./render
 import ./report
 import ./sculpture { Sculpture }
 import ./silhouette { Silhouette }
+import ./turntable { FrameCount }
 
 // Carves a hedge that shows a different silhouette from each side.
 data Options {
@@ -15,11 +16,19 @@ data Options {
   side: cli.File,           // the silhouette from the right-hand side
   top: cli.File?,           // the silhouette from above, with the front at the bottom
   out: cli.File?,           // save the frames and report.txt in this folder
-  size: render.Side = 480,  // the width and height of a frame
+  size: render.Side = 400,  // the width and height of a frame
+  turn: FrameCount = 18,    // the frames in a quarter turn
+  pause: FrameCount = 12,   // the frames that each reveal is held for
 }
 
 Options is cli.Cli {
-  front as "FRONT", side as "SIDE", top as "TOP", out as "-o --out FOLDER", size as "--size PIXELS"
+  front as "FRONT",
+  side as "SIDE",
+  top as "TOP",
+  out as "-o --out FOLDER",
+  size as "--size PIXELS",
+  turn as "--turn FRAMES",
+  pause as "--pause FRAMES"
 }
 
 // Each case holds the message for the user.
@@ -31,14 +40,14 @@ fn read_silhouette(file: cli.File) -> Silhouette {
 }
 
 fn save(folder: Path, finished: Sculpture, summary: Str, options: Options) {
-  io.make_folders(folder)
-  scene = render.Scene(finished)
-  for number, placement in finished.plan.placements {
-    picture = scene.picture(Pose.revealing(placement.view), options.size)
-    io.save("{folder}/frame-{number.zero_pad(4)}.ppm", picture, durable: false)
+  for file in [some(options.front), some(options.side), options.top] {
+    if file is some(drawing) and output.would_replace(folder, drawing.path()) {
+      fail Failure.bad_input("{drawing.text()}: the output would replace this drawing")
+    }
   }
 
-  io.save("{folder}/report.txt", summary)
+  stills = turntable.stills(options.top is not none, options.turn, options.pause)
+  output.save(folder, render.Scene(finished), stills, options.size, summary)
 }
 
 fn run(options: Options) {
@@ -51,7 +60,7 @@ fn run(options: Options) {
   finished = sculpture.carve(Plan(drawings))
   summary = report.describe(finished)
   if options.out is some(folder) {
-    save(folder.path(), finished, summary, options) catch e {
+    save(folder.path(), finished, summary, options) catch io.Error(e) {
       fail Failure.write_failed(e.unquoted())
     }
   }

@@ -1,5 +1,7 @@
 // These tests run the real main on a simulated machine.
-import server/scenarios { CommandResult, read_file, read_file_bytes, run_command }
+import server/scenarios {
+  CommandResult, check_concurrent, read_file, read_file_bytes, run_command, write_file,
+}
 
 fn with_drawings(scene: fn()) {
   scenarios.run(
@@ -41,11 +43,49 @@ test "a drawing that can't be read is named" with scenarios {
   })
 }
 
+const small = "--size 16 --turn 2 --pause 3"
+
+fn frame(number: Int) -> List<u8>? { read_file_bytes("a/b/frame-{number.zero_pad(4)}.ppm") }
+
 test "the frames and the report are saved in the folder" with scenarios {
   with_drawings(() => {
-    printed = run_command("ell tee --out a/b --size 16").stdout
+    printed = run_command("ell tee --out a/b {small}").stdout
     expect read_file("a/b/report.txt") == printed
-    expect read_file_bytes("a/b/frame-0001.ppm") is some(ppm) and ppm.starts_with("P6\n16 16\n")
+    expect frame(0) is some(ppm) and ppm.starts_with("P6\n16 16\n")
+    expect frame(0) == frame(2) and frame(2) != frame(3)
+    expect frame(3) != frame(4) and frame(4) == frame(6) and frame(6) != frame(7)
+    expect frame(11) is not none and frame(12) is none
     expect run_command("ell tee --out ell").exit_code == 3
   })
+}
+
+test "a shorter run removes the old frames, and nothing else" with scenarios {
+  with_drawings(() => {
+    expect run_command("ell tee tee --out a/b {small}").exit_code == 0
+    expect frame(15) is not none
+    others = ["frame-best.ppm", "frame-00012.ppm", "frame-0012.png", "notes.txt"]
+    for name in others { write_file("a/b/{name}", "mine") }
+    expect run_command("ell tee --out a/b {small}").exit_code == 0
+    expect frame(11) is not none and frame(12) is none and frame(15) is none
+    expect others.all(name => read_file("a/b/{name}") == "mine")
+  })
+}
+
+test "a drawing is never replaced by the output" with scenarios {
+  with_drawings(() => {
+    write_file("report.txt", "#")
+    expect run_command("ell report.txt --out . {small}")
+      == refusal("report.txt: the output would replace this drawing")
+    expect read_file("report.txt") == "#"
+  })
+}
+
+test "two runs into one folder don't mix their frames" with scenarios {
+  tiny = "--out a --size 16 --turn 1 --pause 1"
+  with_drawings(() => check_concurrent("ell tee {tiny}", "tee ell tee {tiny}"))
+}
+
+test "a number that's out of range is refused" with scenarios {
+  option = each("--size 15", "--size 4097", "--turn 0", "--pause 0", "--pause 1001")
+  with_drawings(() => { expect run_command("ell tee {option}").exit_code == 2 })
 }
