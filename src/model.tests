@@ -35,13 +35,15 @@ pub fn marks(drawing: Str) -> List<(Int, Int)> {
 }
 
 // A drawing, and where its bottom left corner is held.
-pub data Stencil { drawing: Text, across: Int, up: Int }
+pub data Stencil { drawing: Text, across: Int, up: Int, is_mirrored: Bool }
 
 pub fn Stencil.position(self, mark: (Int, Int)) -> (Int, Int) {
   all = marks(@drawing)
   left = all.map(each_mark => each_mark.1).min() else panic("a drawing has a mark")
   bottom = all.map(each_mark => each_mark.0).max() else panic("a drawing has a mark")
-  (@across + mark.1 - left, @up + bottom - mark.0)
+  right = all.map(each_mark => each_mark.1).max() else panic("a drawing has a mark")
+  column = if @is_mirrored { left + right - mark.1 } else { mark.1 }
+  (@across + column - left, @up + bottom - mark.0)
 }
 
 // The stencils are for the front, the side and perhaps the top, in that order.

@@ -4,12 +4,15 @@ import ./silhouette { Silhouette, Square }
 
 pub data Drawings { front: Silhouette, side: Silhouette, top: Silhouette? }
 
-// A silhouette in position. `corner` is where its bottom left corner appears in the view.
-pub data Placement { view: View, silhouette: Silhouette, corner: Spot }
+// A silhouette in position. `corner` is the bottom left corner of the area that it takes up in the
+// view.
+pub data Placement { view: View, silhouette: Silhouette, corner: Spot, is_mirrored: Bool }
 
 // Whether someone who looks from this direction sees the cube in this square of the drawing.
 pub spec fn lines_up(placement: Placement, cube: Cube, square: Square) -> Bool {
-  across = placement.corner.across + square.column - placement.silhouette.left
+  from_left = square.column - placement.silhouette.left
+  from_right = placement.silhouette.right - square.column
+  across = placement.corner.across + if placement.is_mirrored { from_right } else { from_left }
   up = placement.corner.up + placement.silhouette.bottom - square.row
   match placement.view {
     :front => cube.x == across and cube.z == up
@@ -23,18 +26,22 @@ pub fn Placement.square_of(self, cube: Cube) -> Square {
   claim every square: Square { lines_up(self, cube, square) == (square == result) }
 
   spot = @view.spot_of(cube)
+  inset = spot.across - @corner.across
   Square {
     row: @silhouette.bottom - (spot.up - @corner.up),
-    column: @silhouette.left + (spot.across - @corner.across),
+    column: if @is_mirrored { @silhouette.right - inset } else { @silhouette.left + inset },
   }
 }
 
 // Returns where a square of the drawing appears in the view.
 pub fn Placement.spot_of(self, square: Square) -> Spot {
-  Spot {
-    across: @corner.across + (square.column - @silhouette.left),
-    up: @corner.up + (@silhouette.bottom - square.row),
+  inset = if @is_mirrored {
+    @silhouette.right - square.column
+  } else {
+    square.column - @silhouette.left
   }
+
+  Spot { across: @corner.across + inset, up: @corner.up + (@silhouette.bottom - square.row) }
 }
 
 pub spec fn is_inside(placement: Placement, cube: Cube) -> Bool {
@@ -49,28 +56,48 @@ pub fn Placement.covers(self, cube: Cube) -> Bool {
   @silhouette.has(@square_of(cube))
 }
 
-pub data Plan { block: Block, placements: List<Placement> }
+pub data Plan { layout: Layout, block: Block, placements: List<Placement> }
 
-// The front and the side stand on the ground and give the block its size. The top is centered.
-pub fn Plan.new(drawings: Drawings) -> Plan {
+// How the silhouettes are moved. By default none is mirrored, the front and the side stand on the
+// ground, and the top is centered.
+//
+// Other moves would add nothing. To slide the front or the side sideways is the same as to slide
+// the top the other way, and to mirror the top is the same as to mirror the front.
+pub data Layout {
+  is_front_mirrored: Bool = false,
+  is_side_mirrored: Bool = false,
+  front_sink: Size = 0,
+  side_sink: Size = 0,
+  top_shift: Spot = Spot { across: 0, up: 0 },
+}
+
+pub fn Plan.new(drawings: Drawings, layout: Layout = Layout {}) -> Plan {
+  Drawings { front, side, top } = drawings
   block = Block {
-    width: drawings.front.width(),
-    depth: drawings.side.width(),
-    height: min(drawings.front.height(), drawings.side.height()),
+    width: front.width(),
+    depth: side.width(),
+    height: max(min(front.height() - layout.front_sink, side.height() - layout.side_sink), 0),
   }
 
-  origin = Spot { across: 0, up: 0 }
   var placements: List<Placement> = [
-    Placement { view: :front, silhouette: drawings.front, corner: origin },
-    Placement { view: :side, silhouette: drawings.side, corner: origin },
+    upright(:front, front, layout.front_sink, layout.is_front_mirrored),
+    upright(:side, side, layout.side_sink, layout.is_side_mirrored),
   ]
 
-  if drawings.top is some(top) {
-    corner = Spot { across: (block.width - top.width()) / 2, up: (block.depth - top.height()) / 2 }
-    placements.push(Placement { view: :top, silhouette: top, corner })
+  if top is some(silhouette) {
+    corner = Spot {
+      across: (block.width - silhouette.width()) / 2 + layout.top_shift.across,
+      up: (block.depth - silhouette.height()) / 2 + layout.top_shift.up,
+    }
+
+    placements.push(Placement { view: :top, silhouette, corner, is_mirrored: false })
   }
 
-  Plan { block, placements }
+  Plan { layout, block, placements }
+}
+
+fn upright(view: View, take silhouette: Silhouette, sink: Size, is_mirrored: Bool) -> Placement {
+  Placement { view, silhouette, corner: Spot { across: 0, up: -sink }, is_mirrored }
 }
 
 // Whether the cube is part of the block, and shows outside no silhouette.

@@ -17,3 +17,11 @@ test "a smaller top drawing is centered" {
 test "drawings of different heights both stand on the ground, whatever their margins" {
   expect Plan(two("..##/..#./....", "./#")).allowed_cubes() == cubes_at([(0, 0, 0)])
 }
+
+test "a silhouette can be mirrored, sunk or shifted" {
+  expect Plan(two("#./##", "#/#"), Layout { is_front_mirrored: true }).allowed_cubes()
+    == cubes_at([(0, 0, 0), (1, 0, 0), (1, 0, 1)])
+  expect Plan(two("#/#", ".#/##"), Layout { side_sink: 1 }).allowed_cubes() == cubes_at([(0, 1, 0)])
+  shifted = Layout { top_shift: Spot { across: 2, up: -1 } }
+  expect Plan(three("#####", "###", "#"), shifted).allowed_cubes() == cubes_at([(4, 0, 0)])
+}

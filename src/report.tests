@@ -1,3 +1,4 @@
+import ./plan { Layout }
 import ./samples { three, two }
 import ./sculpture { carve }
 
@@ -29,4 +30,28 @@ test "if nothing can stand, every square is missing" {
   bare = describe(carve(Plan(three("##/#.", "#", "#./.#/#."))))
   expect bare.starts_with("The hedge has 0 cubes, in 0 pieces.")
   expect bare.count("  row ") == 7
+}
+
+test "moves are described, and squares keep the positions that they have in the file" {
+  layout = Layout { is_front_mirrored: true, front_sink: 1, top_shift: Spot { across: 1, up: -1 } }
+  expect describe(carve(Plan(three("###/#..", "###", "#"), layout))) == """
+    The hedge has 1 cube, in 1 piece.
+
+    Front: 3 of 4 squares missing
+      It's mirrored and sunk 1 row into the ground.
+        #??
+        ?..
+      row 1, column 2: its cubes would spoil another view
+      row 1, column 3: its cubes would spoil another view
+      row 2, column 1: it's below the ground
+
+    Side: 2 of 3 squares missing
+        #??
+      row 1, column 2: its cubes would spoil another view
+      row 1, column 3: its cubes would spoil another view
+
+    Top: 0 of 1 square missing
+      It's shifted 1 to the right and shifted 1 to the front.
+
+    """
 }

@@ -1,8 +1,8 @@
 // Short ways for tests to write drawings and cubes.
-import ./cubes { Cube }
+import ./cubes { Cube, Spot }
 import ./hedge { Hedge }
 import ./model { Place, Sketch, Stencil }
-import ./plan { Drawings, Plan }
+import ./plan { Drawings, Layout, Plan }
 import ./silhouette { Silhouette }
 
 // A / separates the rows.
@@ -31,12 +31,27 @@ pub fn drawings_of(texts: [Text]) -> Drawings {
   if texts.size == 2 { two(texts[0], texts[1]) } else { three(texts[0], texts[1], texts[2]) }
 }
 
+// A layout whose moves are small enough to leave something to carve.
+pub data Nudge { mirrors: [Bool; 2], sinks: [Bool; 2], shifts: [Step; 2] }
+pub type Step = Int where -1 <= it <= 1
+
+pub fn Nudge.layout(self) -> Layout {
+  Layout {
+    is_front_mirrored: @mirrors[0],
+    is_side_mirrored: @mirrors[1],
+    front_sink: Int(@sinks[0]),
+    side_sink: Int(@sinks[1]),
+    top_shift: Spot { across: @shifts[0], up: @shifts[1] },
+  }
+}
+
 // These two put the program's values in the model's terms.
 pub fn stencils_of(plan: Plan, texts: [Text]) -> List<Stencil> {
   plan.placements.map(placement => Stencil {
     drawing: texts[Int(placement.view)],
     across: placement.corner.across,
     up: placement.corner.up,
+    is_mirrored: placement.is_mirrored,
   })
 }
 

@@ -1,13 +1,14 @@
 import ./model { Sketch }
-import ./samples { drawings_of, places_of, stencils_of, texts_of }
+import ./samples { Nudge, drawings_of, places_of, stencils_of, texts_of }
 
 test "the cubes and the missing squares match the model" (
   front: Sketch,
   side: Sketch,
   top: Sketch?,
+  nudge: Nudge,
 ) {
   texts = texts_of(front, side, top) else return
-  sculpture = carve(Plan(drawings_of(texts)))
+  sculpture = carve(Plan(drawings_of(texts), nudge.layout()))
   stencils = stencils_of(sculpture.plan, texts)
   expected = model.carved(stencils)
   expect places_of(sculpture.hedge) == expected
