@@ -69,3 +69,8 @@ pub fn Block.length_along(self, view: View) -> Size {
     :top => @height
   }
 }
+
+pub fn Block.volume(self) -> Int { @width * @depth * @height }
+
+// Numbers the block's cubes from 0, for a list that has an item for each.
+pub fn Block.index_of(self, cube: Cube) -> Int { (cube.z * @depth + cube.y) * @width + cube.x }

@@ -3,10 +3,11 @@ import cli
 import io
 import system
 import ./output
-import ./plan { Drawings, Plan }
+import ./plan { Drawings }
 import ./render
 import ./report
 import ./sculpture { Sculpture }
+import ./search
 import ./silhouette { Silhouette }
 import ./turntable { FrameCount }
 
@@ -16,6 +17,8 @@ data Options {
   side: cli.File,           // the silhouette from the right-hand side
   top: cli.File?,           // the silhouette from above, with the front at the bottom
   out: cli.File?,           // save the frames and report.txt in this folder
+  shift: search.Reach = 4,  // the farthest that a silhouette may be shifted
+  no_mirror: Bool,          // don't mirror a silhouette, as for lettering
   size: render.Side = 400,  // the width and height of a frame
   turn: FrameCount = 18,    // the frames in a quarter turn
   pause: FrameCount = 12,   // the frames that each reveal is held for
@@ -26,6 +29,7 @@ Options is cli.Cli {
   side as "SIDE",
   top as "TOP",
   out as "-o --out FOLDER",
+  shift as "--shift SQUARES",
   size as "--size PIXELS",
   turn as "--turn FRAMES",
   pause as "--pause FRAMES"
@@ -57,7 +61,7 @@ fn run(options: Options) {
     top: if options.top is some(file) { read_silhouette(file) } else { none },
   }
 
-  finished = sculpture.carve(Plan(drawings))
+  finished = sculpture.carve(search.best_plan(drawings, options.shift, not options.no_mirror))
   summary = report.describe(finished)
   if options.out is some(folder) {
     save(folder.path(), finished, summary, options) catch io.Error(e) {

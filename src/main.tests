@@ -43,6 +43,17 @@ test "a drawing that can't be read is named" with scenarios {
   })
 }
 
+test "mirroring and shifting can be turned off" with scenarios {
+  with_drawings(() => {
+    write_file("corner", "##\n.#")
+    expect run_command("ell ell corner").stdout.contains("It's mirrored.")
+    expect not run_command("ell ell corner --no-mirror").stdout.contains("mirrored")
+    write_file("post", "#\n#")
+    expect run_command("tee post").stdout.contains("It's sunk 1 row")
+    expect not run_command("tee post --shift 0").stdout.contains("sunk")
+  })
+}
+
 const small = "--size 16 --turn 2 --pause 3"
 
 fn frame(number: Int) -> List<u8>? { read_file_bytes("a/b/frame-{number.zero_pad(4)}.ppm") }
@@ -86,6 +97,14 @@ test "two runs into one folder don't mix their frames" with scenarios {
 }
 
 test "a number that's out of range is refused" with scenarios {
-  option = each("--size 15", "--size 4097", "--turn 0", "--pause 0", "--pause 1001")
+  option = each(
+    "--size 15",
+    "--size 4097",
+    "--turn 0",
+    "--pause 0",
+    "--pause 1001",
+    "--shift -1",
+    "--shift 17",
+  )
   with_drawings(() => { expect run_command("ell tee {option}").exit_code == 2 })
 }

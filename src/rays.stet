@@ -15,18 +15,12 @@ pub type Grid { block: Block, is_filled: List<Bool> }
 pub fn Grid.new(block: Block, cubes: [Cube]) -> Grid {
   require cubes.all(cube => block.has(cube))
 
-  var is_filled = List.filled(block.width * block.depth * block.height, false)
-  for cube in cubes { is_filled[index_in(block, cube)] = true }
+  var is_filled = List.filled(block.volume(), false)
+  for cube in cubes { is_filled[block.index_of(cube)] = true }
   Grid { block, is_filled }
 }
 
-fn index_in(block: Block, cube: Cube) -> Int {
-  (cube.z * block.depth + cube.y) * block.width + cube.x
-}
-
-pub fn Grid.has(self, cube: Cube) -> Bool {
-  @block.has(cube) and @is_filled[index_in(@block, cube)]
-}
+pub fn Grid.has(self, cube: Cube) -> Bool { @block.has(cube) and @is_filled[@block.index_of(cube)] }
 
 const axes = [vec3(1, 0, 0), vec3(0, 1, 0), vec3(0, 0, 1)]
 

@@ -35,3 +35,7 @@ pub fn missing_squares(hedge: Hedge, placement: Placement) -> List<Square> {
   shown = Set.of(hedge.cubes().map(cube => placement.square_of(cube)))
   placement.silhouette.squares().filter(square => not shown.has(square))
 }
+
+pub fn Sculpture.missing_count(self) -> Int {
+  @plan.placements.sum(placement => missing_squares(@hedge, placement).size)
+}

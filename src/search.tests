@@ -1,0 +1,72 @@
+import ./model { Sketch, Stencil }
+import ./samples { Nudge, drawings_of, stencils_of, texts_of, three, two }
+
+test "drawings that already fit are left as they are" {
+  expect best_plan(three("#./##", "#./##", "##/##"), 4, true).layout == Layout {}
+}
+
+test "a drawing is sunk if its foot is a smaller loss than its head" {
+  expect best_plan(two("###/###/.#.", "#/#"), 4, true).layout == Layout { front_sink: 1 }
+  expect best_plan(two("###/###/.#.", "#/#"), 0, true).layout == Layout {}
+}
+
+test "a drawing is sunk to stand a floating part on the ground" {
+  expect best_plan(two("###/.../.#.", "##/../#."), 2, true).layout
+    == Layout { front_sink: 2, side_sink: 2 }
+}
+
+test "a drawing is mirrored if that helps, unless that's forbidden" {
+  drawings = three("#./##", "#./##", "##/.#")
+  plan = best_plan(drawings, 4, true)
+  expect carve(plan).missing_count() == 0 and change_in(plan.layout) == (1, 0, 0)
+  expect carve(best_plan(drawings, 4, false)).missing_count() == 2
+}
+
+test "the top is shifted off a gap in the front" {
+  plan = best_plan(three("#..##", "#", "#"), 4, true)
+  expect plan.layout == Layout { top_shift: Spot { across: 1, up: 0 } }
+}
+
+test "the quick count is the same as carving's" (
+  front: Sketch,
+  side: Sketch,
+  top: Sketch?,
+  nudge: Nudge,
+) {
+  texts = texts_of(front, side, top) else return
+  plan = Plan(drawings_of(texts), nudge.layout())
+  expect quick_missing_count(plan) == carve(plan).missing_count()
+}
+
+fn model_missing_count(stencils: [Stencil]) -> Int {
+  places = model.carved(stencils)
+  var count = 0
+  for view, stencil in stencils { count += model.missing(places, view, stencil).size }
+  count
+}
+
+test "no layout within reach does better in the model" (front: Sketch, side: Sketch, top: Sketch?) {
+  texts = texts_of(front, side, top) else return
+  drawings = drawings_of(texts)
+  found = model_missing_count(stencils_of(best_plan(drawings, 1, true), texts))
+  as_drawn = stencils_of(Plan(drawings), texts)
+  var fewest = model_missing_count(as_drawn)
+
+  // The four low bits are the sinks and the mirrorings, and the rest is the top's shift.
+  for choice in 0..if top is none { 16 } else { 16 * 9 } {
+    var stencils = copy as_drawn
+    for view in 0..2 {
+      stencils[view].up = -((choice >> view) & 1)
+      stencils[view].is_mirrored = ((choice >> (view + 2)) & 1) == 1
+    }
+
+    if top is not none {
+      stencils[2].across += choice / 16 % 3 - 1
+      stencils[2].up += choice / 48 - 1
+    }
+
+    fewest = min(fewest, model_missing_count(stencils))
+  }
+
+  expect found == fewest
+}
