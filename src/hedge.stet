@@ -124,3 +124,74 @@ fn sprout(edit ranks: Map<Cube, Size>, tip: Cube, room: Set<Cube>, edit queue: L
     }
   }
 }
+
+// Whether `after` is `before` with just this cube taken out, if `is_cut`, or else has the same
+// cubes.
+pub spec fn differs_by_cut(before: Hedge, after: Hedge, cube: Cube, is_cut: Bool) -> Bool {
+  every other: Cube {
+    after.has(other) == (before.has(other) and not (is_cut and other == cube))
+  }
+}
+
+// Removes the cube if each of its neighbors has something else of a lower rank to hold on to.
+// That's quick to tell, but it misses a cube that could go if the ranks were worked out again.
+pub fn Hedge.cut_if_loose(edit self, cube: Cube) -> Bool {
+  claim differs_by_cut(old self, self, cube, result)
+
+  if not @has(cube) { return false }
+  for neighbor in cube.neighbors() {
+    if @has(neighbor) and not @is_held_without(neighbor, cube) { return false }
+  }
+
+  @ranks.swap_remove(cube)
+  true
+}
+
+fn Hedge.is_held_without(self, cube: Cube, lost: Cube) -> Bool {
+  require @has(cube)
+
+  rank = @ranks[cube]
+  rank == 0
+    or cube.neighbors()
+      .any(other => other != lost and @ranks.get(other) is some(lower) and lower < rank)
+}
+
+// Removes the cube unless that would leave another floating or split a piece in two. If it can go,
+// the whole hedge is grown again, for its new ranks.
+pub fn Hedge.cut_if_rest_stands(edit self, cube: Cube) -> Bool {
+  claim differs_by_cut(old self, self, cube, result)
+
+  rank = @ranks.get(cube) else return false
+  if rank > 0 and cube.neighbors().any(neighbor => @hangs_from(neighbor, cube)) { return false }
+
+  var rest = Set.of(@cubes())
+  rest.swap_remove(cube)
+  regrown = Hedge.grow(rest)
+  if not rest.all(other => regrown.has(other)) or regrown.piece_count() > @piece_count() {
+    return false
+  }
+
+  self = regrown
+  true
+}
+
+// Whether the only way from `start` to its root leads through `stem`. Most such twigs are short, so
+// this spares most cubes the cost of growing the hedge again.
+fn Hedge.hangs_from(self, start: Cube, stem: Cube) -> Bool {
+  require @has(stem)
+
+  if not @has(start) { return false }
+  stem_rank = @ranks[stem]
+  var seen = Set.of([stem, start]), tips: List<Cube> = [start]
+  while tips.pop() is some(tip) {
+    if @ranks[tip] <= stem_rank { return false }
+    for cube in tip.neighbors() {
+      if @has(cube) and not seen.has(cube) {
+        seen.add(cube)
+        tips.push(cube)
+      }
+    }
+  }
+
+  true
+}

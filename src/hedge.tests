@@ -17,3 +17,20 @@ test "pieces are counted by what touches, and not by their feet" {
   arch = [(0, 0, 0), (2, 0, 0), (0, 0, 1), (1, 0, 1), (2, 0, 1)]
   expect Hedge.grow(cubes_at(arch)).piece_count() == 1
 }
+
+test "a ring can be cut anywhere, but only once unless the cuts are side by side" {
+  ring = [(0, 0, 0), (1, 0, 0), (2, 0, 0), (2, 1, 0), (2, 2, 0), (1, 2, 0), (0, 2, 0), (0, 1, 0)]
+  cubes = cubes_at(ring).keys()
+  first = each(0..8)
+  gap = each(1..8)
+  var hedge = Hedge.grow(cubes_at(ring))
+  expect hedge.cut_if_rest_stands(cubes[first])
+  expect hedge.cut_if_rest_stands(cubes[(first + gap) % 8]) == (gap == 1 or gap == 7)
+}
+
+test "a trunk isn't cut from under its crown" {
+  var hedge = Hedge.grow(cubes_at([(0, 0, 0), (0, 0, 1), (0, 0, 2)]))
+  trunk = Cube { x: 0, y: 0, z: each(0, 1) }
+  expect not hedge.cut_if_loose(trunk) and not hedge.cut_if_rest_stands(trunk)
+  expect hedge.cut_if_loose(Cube { x: 0, y: 0, z: 2 })
+}

@@ -9,19 +9,21 @@ import ./report
 import ./sculpture { Sculpture }
 import ./search
 import ./silhouette { Silhouette }
+import ./trimming
 import ./turntable { FrameCount }
 
 // Carves a hedge that shows a different silhouette from each side.
 data Options {
-  front: cli.File,          // the silhouette from the front, drawn with # and .
-  side: cli.File,           // the silhouette from the right-hand side
-  top: cli.File?,           // the silhouette from above, with the front at the bottom
-  out: cli.File?,           // save the frames and report.txt in this folder
-  shift: search.Reach = 4,  // the farthest that a silhouette may be shifted
-  no_mirror: Bool,          // don't mirror a silhouette, as for lettering
-  size: render.Side = 400,  // the width and height of a frame
-  turn: FrameCount = 18,    // the frames in a quarter turn
-  pause: FrameCount = 12,   // the frames that each reveal is held for
+  front: cli.File,                    // the silhouette from the front, drawn with # and .
+  side: cli.File,                     // the silhouette from the right-hand side
+  top: cli.File?,                     // the silhouette from above, with the front at the bottom
+  out: cli.File?,                     // save the frames and report.txt in this folder
+  shift: search.Reach = 4,            // the farthest that a silhouette may be shifted
+  no_mirror: Bool,                    // don't mirror a silhouette, as for lettering
+  thickness: trimming.Thickness = 1,  // the cubes that trimming leaves behind each square
+  size: render.Side = 400,            // the width and height of a frame
+  turn: FrameCount = 18,              // the frames in a quarter turn
+  pause: FrameCount = 12,             // the frames that each reveal is held for
 }
 
 Options is cli.Cli {
@@ -30,6 +32,7 @@ Options is cli.Cli {
   top as "TOP",
   out as "-o --out FOLDER",
   shift as "--shift SQUARES",
+  thickness as "--thickness CUBES",
   size as "--size PIXELS",
   turn as "--turn FRAMES",
   pause as "--pause FRAMES"
@@ -61,7 +64,8 @@ fn run(options: Options) {
     top: if options.top is some(file) { read_silhouette(file) } else { none },
   }
 
-  finished = sculpture.carve(search.best_plan(drawings, options.shift, not options.no_mirror))
+  var finished = sculpture.carve(search.best_plan(drawings, options.shift, not options.no_mirror))
+  finished.trim(options.thickness)
   summary = report.describe(finished)
   if options.out is some(folder) {
     save(folder.path(), finished, summary, options) catch io.Error(e) {

@@ -54,6 +54,14 @@ test "mirroring and shifting can be turned off" with scenarios {
   })
 }
 
+test "surplus growth is trimmed to the thickness that's asked for" with scenarios {
+  with_drawings(() => {
+    write_file("bar", "##")
+    expect run_command("bar bar").stdout.starts_with("The hedge has 3 cubes, in 1 piece.")
+    expect run_command("bar bar --thickness 2").stdout.starts_with("The hedge has 4 cubes")
+  })
+}
+
 const small = "--size 16 --turn 2 --pause 3"
 
 fn frame(number: Int) -> List<u8>? { read_file_bytes("a/b/frame-{number.zero_pad(4)}.ppm") }
@@ -105,6 +113,7 @@ test "a number that's out of range is refused" with scenarios {
     "--pause 1001",
     "--shift -1",
     "--shift 17",
+    "--thickness 0",
   )
   with_drawings(() => { expect run_command("ell tee {option}").exit_code == 2 })
 }

@@ -52,20 +52,17 @@ pub fn seen_from(view: Int, place: Place) -> (Int, Int) {
   [(x, z), (y, z), (x, y)][view]
 }
 
+fn around(place: Place) -> [Place; 6] {
+  (x, y, z) = place
+  [(x - 1, y, z), (x + 1, y, z), (x, y - 1, z), (x, y + 1, z), (x, y, z - 1), (x, y, z + 1)]
+}
+
 pub fn without_floating(places: Set<Place>) -> Set<Place> {
   var held = Set<Place>()
   loop {
     before = held.size
-    for (x, y, z) in places {
-      around = [
-        (x - 1, y, z),
-        (x + 1, y, z),
-        (x, y - 1, z),
-        (x, y + 1, z),
-        (x, y, z - 1),
-        (x, y, z + 1),
-      ]
-      if z == 0 or around.any(place => held.has(place)) { held.add((x, y, z)) }
+    for place in places {
+      if place.2 == 0 or around(place).any(other => held.has(other)) { held.add(place) }
     }
 
     if held.size == before { return held }
@@ -90,4 +87,25 @@ pub fn carved(stencils: [Stencil]) -> Set<Place> {
 pub fn missing(places: Set<Place>, view: Int, stencil: Stencil) -> List<(Int, Int)> {
   seen = Set.of(places.map(place => seen_from(view, place)))
   marks(stencil.drawing).filter(mark => not seen.has(stencil.position(mark)))
+}
+
+// Gives each cube the lowest place in its piece, so that two are joined if they get the same one.
+pub fn piece_labels(places: Set<Place>) -> Map<Place, Place> {
+  var labels = Map.of(places.keys(), place => (place, place))
+  loop {
+    before = copy labels
+    for place in places {
+      for other in around(place) {
+        if before.get(other) is some(label) and label < labels[place] { labels[place] = label }
+      }
+    }
+
+    if labels == before { return labels }
+  }
+}
+
+pub fn piece_count(places: Set<Place>) -> Int { Set.of(piece_labels(places).values()).size }
+
+pub fn count_in_line(places: Set<Place>, view: Int, place: Place) -> Int {
+  places.count(other => seen_from(view, other) == seen_from(view, place))
 }

@@ -3,6 +3,7 @@ import ./cubes { Cube }
 import ./hedge { Hedge, can_hold }
 import ./plan { Placement, Plan, fits, lines_up }
 import ./silhouette { Square }
+import ./trimming { Thickness }
 
 pub type Sculpture { pub readonly plan: Plan, pub readonly hedge: Hedge }
   // No cube shows outside any silhouette.
@@ -38,4 +39,17 @@ pub fn missing_squares(hedge: Hedge, placement: Placement) -> List<Square> {
 
 pub fn Sculpture.missing_count(self) -> Int {
   @plan.placements.sum(placement => missing_squares(@hedge, placement).size)
+}
+
+pub fn Sculpture.trim(edit self, thickness: Thickness) {
+  claim @plan == old @plan
+
+  // Trimming never removes the last cube supplying a square.
+  claim every placement in @plan.placements {
+    every square: Square {
+      supplies(@hedge, placement, square) == supplies(old @hedge, placement, square)
+    }
+  }
+
+  trimming.trim(edit @hedge, @plan, thickness)
 }

@@ -1,0 +1,55 @@
+import ./model { Sketch }
+import ./samples { drawings_of, places_of, texts_of }
+
+fn check_trimming(texts: [Text], thickness: Thickness) {
+  plan = Plan(drawings_of(texts))
+  var hedge = Hedge.grow(plan.allowed_cubes())
+  before = places_of(hedge)
+  trim(edit hedge, plan, thickness)
+  after = places_of(hedge)
+  expect before.has_all(after) and model.without_floating(after) == after
+
+  // Each square is as thick as was asked for, or as it was.
+  for place in before {
+    for view in 0..texts.size {
+      expect model.count_in_line(after, view, place)
+        >= min(thickness, model.count_in_line(before, view, place))
+    }
+  }
+
+  // What's left of each piece is still joined.
+  pieces = model.piece_count(after)
+  old_labels = model.piece_labels(before)
+  expect pieces == Set.of(after.map(place => old_labels[place])).size
+  expect pieces == hedge.piece_count()
+
+  // No other cube could go.
+  for place in after {
+    is_spare = every view in 0..texts.size { model.count_in_line(after, view, place) > thickness }
+    if is_spare {
+      rest = after.filter(other => other != place)
+      expect model.without_floating(rest) != rest or model.piece_count(rest) > pieces
+    }
+  }
+}
+
+test "trimming takes all the surplus and nothing else" (
+  front: Sketch,
+  side: Sketch,
+  top: Sketch?,
+  is_thick: Bool,
+) {
+  texts = texts_of(front, side, top) else return
+  check_trimming(texts, if is_thick { 2 } else { 1 })
+}
+
+test "so it does in a larger hedge, which is full of holes and loops" {
+  var rng = random.new(each(0..12))
+  texts = List.filled_by(each(2, 3), _ => {
+    List
+      .filled_by(6, _ => List.filled_by(6, _ => if rng.below(5) == 0 { "." } else { "#" }).join(""))
+      .join("\n")
+  })
+
+  check_trimming(texts, 1)
+}
