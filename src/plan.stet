@@ -71,7 +71,25 @@ pub data Layout {
   top_shift: Spot = Spot { across: 0, up: 0 },
 }
 
+// Whether the plan has each drawing in its own view, and a block that's large enough for them all.
+pub spec fn is_plan_for(plan: Plan, drawings: Drawings) -> Bool {
+  placed = plan.placements
+  placed.size == (if drawings.top is none { 2 } else { 3 })
+    and placed[0].view == :front
+    and placed[0].silhouette == drawings.front
+    and placed[1].view == :side
+    and placed[1].silhouette == drawings.side
+    and (drawings.top is none or (placed[2].view == :top and drawings.top == placed[2].silhouette))
+    and every cube: Cube {
+      if cube.z >= 0 and is_inside(placed[0], cube) and is_inside(placed[1], cube) {
+        plan.block.has(cube)
+      }
+    }
+}
+
 pub fn Plan.new(drawings: Drawings, layout: Layout = Layout {}) -> Plan {
+  claim is_plan_for(result, drawings)
+
   Drawings { front, side, top } = drawings
   block = Block {
     width: front.width(),

@@ -1,7 +1,7 @@
 // Tries shifts and mirrorings, to find the layout that leaves the fewest squares missing.
 import parallel
 import ./cubes { Cube, Spot }
-import ./plan { Drawings, Layout, Plan }
+import ./plan { Drawings, Layout, Plan, is_plan_for }
 import ./sculpture { carve }
 
 // The farthest that a silhouette may be shifted. The number of layouts grows with its fourth power.
@@ -9,6 +9,7 @@ pub type Reach = Int where 0 <= it <= 16
 
 // Of the layouts that are equally good, this picks the one that changes the least.
 pub fn best_plan(drawings: Drawings, reach: Reach, may_mirror: Bool) -> Plan {
+  claim is_plan_for(result, drawings)
   claim carve(result).missing_count() <= carve(Plan(drawings)).missing_count()
 
   as_drawn = Plan(drawings)
