@@ -4,7 +4,7 @@ set -e
 
 printf '#.\n##\n' > ell
 "$PROGRAM" ell ell > printed
-grep -q '5 cubes' printed
+grep -q 'Front: 0 of 3 squares missing' printed
 
 code=0
 "$PROGRAM" ell lost 2> errors || code=$?
