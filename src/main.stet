@@ -73,7 +73,7 @@ fn run(options: Options) {
     }
   }
 
-  io.write_stdout(summary) catch e { fail Failure.write_failed(e.unquoted()) }
+  io.with_stdout(add => add(summary)) catch e { fail Failure.write_failed(e.unquoted()) }
 }
 
 fn report_error(exit_code: u8, message: Str) -> u8 {

@@ -1,6 +1,7 @@
 // These tests run the real main on a simulated machine.
 import server/scenarios {
-  CommandResult, check_concurrent, read_file, read_file_bytes, run_command, write_file,
+  CommandResult, check_concurrent, read_file, read_file_bytes, run_command, start_command,
+  write_file,
 }
 
 fn with_drawings(scene: fn()) {
@@ -116,4 +117,12 @@ test "a number that's out of range is refused" with scenarios {
     "--thickness 0",
   )
   with_drawings(() => { expect run_command("ell tee {option}").exit_code == 2 })
+}
+
+test "a reader that goes away, as head does, ends the tool quietly" with scenarios {
+  with_drawings(() => {
+    process = start_command("ell tee")
+    process.close_output()
+    expect process.wait_for_exit(1m) == 141
+  })
 }
