@@ -89,7 +89,6 @@ fn grow_piece(edit ranks: Map<Cube, Size>, root: Cube, room: Set<Cube>) {
   while done < queue.size {
     invariant is_sound(ranks, room) and every cube in queue { ranks.has(cube) }
     invariant every cube, _ in ranks { queue[done..].has(cube) or has_spread(ranks, cube, room) }
-    invariant ranks.has(root) and every cube, _ in old ranks { ranks.has(cube) }
 
     sprout(edit ranks, queue[done], room, edit queue)
     done += 1

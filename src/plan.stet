@@ -154,13 +154,7 @@ pub fn Plan.allowed_cubes(self) -> Set<Cube> {
 
   var allowed = Set<Cube>()
   for z in 0..@block.height {
-    invariant every cube: Cube { allowed.has(cube) == (fits(self, cube) and cube.z < z) }
-
     for y in 0..@block.depth {
-      invariant every cube: Cube {
-        allowed.has(cube) == (fits(self, cube) and (cube.z, cube.y) < (z, y))
-      }
-
       for x in 0..@block.width {
         invariant every cube: Cube {
           allowed.has(cube) == (fits(self, cube) and (cube.z, cube.y, cube.x) < (z, y, x))
