@@ -16,3 +16,17 @@
 4. The reported missing squares are exactly those absent from the finished views.
 5. A square is only missing if no cube could supply it without breaking rule 1 or 2.
 6. Shifting and mirroring never leave more squares missing than the drawings as given.
+
+## Other rules
+- A drawing's blank margins are ignored, and drawings are never scaled. If the front and the side
+  differ in height, the taller one loses its top rows, or its bottom ones if that costs less.
+- The report's rows and columns count from 1 in the drawing's file, whatever has been mirrored.
+- A drawing with no `#`, or with any character but `#`, `.` and a space, is refused.
+- The top starts out centered. Only the front and the side are mirrored, and only if there's a top,
+  since no other mirroring could supply more squares.
+- Among layouts with equally few missing squares, the fewest mirrorings win, then the least sinking,
+  and then the shortest shift of the top.
+- The same drawings and options always give the same hedge and frames.
+- If no cube can stand, the turntable is empty and every square is reported.
+- A run removes only report.txt and files named frame-NNNN.ppm, and refuses to start saving if one of
+  those is a drawing. Runs into the same folder take turns. The report is saved last.
