@@ -33,10 +33,10 @@ pub fn parse(drawing: Str) -> Silhouette {
   }
 
   top = lines.find_where(line => line.has(true)) else fail DrawingError.blank
-  bottom = lines.find_last_where(line => line.has(true)) else fail DrawingError.blank
-  left = lines.filter_map(line => line.find(true)).min() else fail DrawingError.blank
+  bottom = lines.find_last_where(line => line.has(true)) else panic("the top row has a #")
+  left = lines.filter_map(line => line.find(true)).min() else panic("the top row has a #")
   right = lines.filter_map(line => line.find_last_where(is_filled => is_filled)).max()
-    else fail DrawingError.blank
+    else panic("the top row has a #")
   Silhouette { lines, top: top + 1, bottom: bottom + 1, left: left + 1, right: right + 1 }
 }
 
