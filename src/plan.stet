@@ -56,8 +56,6 @@ pub fn Placement.covers(self, cube: Cube) -> Bool {
   @silhouette.has(@square_of(cube))
 }
 
-pub data Plan { layout: Layout, block: Block, placements: List<Placement> }
-
 // How the silhouettes are moved. By default none is mirrored, the front and the side stand on the
 // ground, and the top is centered.
 //
@@ -71,24 +69,62 @@ pub data Layout {
   top_shift: Spot = Spot { across: 0, up: 0 },
 }
 
-// Whether the plan has each drawing in its own view, and a block that's large enough for them all.
+pub type Plan {
+  pub readonly layout: Layout,
+  pub readonly block: Block,
+  pub readonly placements: List<Placement>,
+}
+  // The silhouettes are where the layout says.
+  claim follows(@placements, @layout)
+
+  // The block cuts off nothing that's above the ground.
+  claim every cube: Cube {
+    if cube.z >= 0 and is_inside(@placements[0], cube) and is_inside(@placements[1], cube) {
+      @block.has(cube)
+    }
+  }
+
+// Whether these are a front, a side and perhaps a top, with the layout's moves and no others.
+spec fn follows(placed: [Placement], layout: Layout) -> Bool {
+  2 <= placed.size <= 3
+    and (placed[0].view == :front and placed[1].view == :side)
+    and placed[0].is_mirrored == layout.is_front_mirrored
+    and placed[1].is_mirrored == layout.is_side_mirrored
+    and is_moved_by(placed, placed[0], 0, -layout.front_sink)
+    and is_moved_by(placed, placed[1], 0, -layout.side_sink)
+    and (placed.size == 2
+      or (placed[2].view == :top
+        and not placed[2].is_mirrored
+        and is_moved_by(placed, placed[2], layout.top_shift.across, layout.top_shift.up)))
+}
+
+// Whether one of the placed silhouettes is this far from where it starts out in its view. The front
+// and the side start on the ground, and the top is centered over them.
+pub spec fn is_moved_by(placed: [Placement], placement: Placement, across: Int, up: Int) -> Bool {
+  (left, bottom) = (placement.corner.across - across, placement.corner.up - up)
+  if placement.view != :top { return left == 0 and bottom == 0 }
+  [front, side, ..] = placed else return false
+  is_centered(left, placement.silhouette.width(), front.silhouette.width())
+    and is_centered(bottom, placement.silhouette.height(), side.silhouette.width())
+}
+
+// If the two margins or overhangs can't be equal, the first is the smaller.
+spec fn is_centered(margin: Int, length: Int, room: Int) -> Bool {
+  far_margin = room - length - margin
+  (far_margin - margin).abs() <= 1 and margin.abs() <= far_margin.abs()
+}
+
+// Whether the plan has each drawing in its own view.
 pub spec fn is_plan_for(plan: Plan, drawings: Drawings) -> Bool {
   placed = plan.placements
   placed.size == (if drawings.top is none { 2 } else { 3 })
-    and placed[0].view == :front
     and placed[0].silhouette == drawings.front
-    and placed[1].view == :side
     and placed[1].silhouette == drawings.side
-    and (drawings.top is none or (placed[2].view == :top and drawings.top == placed[2].silhouette))
-    and every cube: Cube {
-      if cube.z >= 0 and is_inside(placed[0], cube) and is_inside(placed[1], cube) {
-        plan.block.has(cube)
-      }
-    }
+    and (drawings.top is none or drawings.top == placed[2].silhouette)
 }
 
 pub fn Plan.new(drawings: Drawings, layout: Layout = Layout {}) -> Plan {
-  claim is_plan_for(result, drawings)
+  claim is_plan_for(result, drawings) and result.layout == layout
 
   Drawings { front, side, top } = drawings
   block = Block {

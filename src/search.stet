@@ -7,9 +7,18 @@ import ./sculpture { carve }
 // The farthest that a silhouette may be shifted. The number of layouts grows with its fourth power.
 pub type Reach = Int where 0 <= it <= 16
 
+// Whether the layout keeps within what `--shift` and `--no-mirror` allow.
+pub spec fn is_allowed(layout: Layout, reach: Int, may_mirror: Bool) -> Bool {
+  layout.front_sink <= reach
+    and layout.side_sink <= reach
+    and layout.top_shift.across.abs() <= reach
+    and layout.top_shift.up.abs() <= reach
+    and (may_mirror or not (layout.is_front_mirrored or layout.is_side_mirrored))
+}
+
 // Of the layouts that are equally good, this picks the one that changes the least.
 pub fn best_plan(drawings: Drawings, reach: Reach, may_mirror: Bool) -> Plan {
-  claim is_plan_for(result, drawings)
+  claim is_plan_for(result, drawings) and is_allowed(result.layout, reach, may_mirror)
   claim carve(result).missing_count() <= carve(Plan(drawings)).missing_count()
 
   as_drawn = Plan(drawings)
@@ -77,6 +86,8 @@ inline fn reach_for(cube: Cube, plan: Plan, edit is_reached: [Bool], edit tips: 
 
 // Returns the layouts to try, with the smallest changes first.
 fn layouts(drawings: Drawings, reach: Reach, may_mirror: Bool) -> List<Layout> {
+  claim every layout in result { is_allowed(layout, reach, may_mirror) }
+
   // The front and the side have only their rows in common, so only a top makes a mirroring matter.
   has_top = drawings.top is not none
   mirrorings: List<Bool> = if has_top and may_mirror { [false, true] } else { [false] }
@@ -106,6 +117,8 @@ fn layouts(drawings: Drawings, reach: Reach, may_mirror: Bool) -> List<Layout> {
 }
 
 fn shifts_within(reach: Reach) -> List<Spot> {
+  claim every shift in result { shift.across.abs() <= reach and shift.up.abs() <= reach }
+
   var shifts = List<Spot>()
   for across in -reach..=reach {
     for up in -reach..=reach { shifts.push(Spot { across, up }) }

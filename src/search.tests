@@ -27,6 +27,17 @@ test "the top is shifted off a gap in the front" {
   expect plan.layout == Layout { top_shift: Spot { across: 1, up: 0 } }
 }
 
+test "a shift may use all of its reach" {
+  reach = each(1, 4, 16)
+  sunk = two("###/" + ".../".repeat(reach - 1) + ".#.", "#")
+  expect best_plan(sunk, reach, true).layout == Layout { front_sink: reach }
+  expect best_plan(sunk, reach - 1, true).layout == Layout {}
+
+  slid = three("#" + ".".repeat(2 * reach - 1) + "#", "#", "#")
+  expect best_plan(slid, reach, true).layout.top_shift.across.abs() == reach
+  expect best_plan(slid, reach - 1, true).layout == Layout {}
+}
+
 test "the quick count is the same as carving's" (
   front: Sketch,
   side: Sketch,
