@@ -55,3 +55,11 @@ test "moves are described, and squares keep the positions that they have in the 
 
     """
 }
+
+test Move.text {
+  :sunk(2)           => "sunk 2 rows into the ground"
+  :shifted_right(2)  => "shifted 2 to the right"
+  :shifted_right(-2) => "shifted 2 to the left"
+  :shifted_back(3)   => "shifted 3 to the back"
+  :shifted_back(-3)  => "shifted 3 to the front"
+}
