@@ -2,7 +2,7 @@
 import ./cubes { Cube }
 import ./hedge { Hedge, can_hold }
 import ./plan { Placement, Plan, fits, lines_up }
-import ./silhouette { Square }
+import ./silhouette { Square, is_in_reading_order }
 import ./trimming { Thickness }
 
 pub type Sculpture { pub readonly plan: Plan, pub readonly hedge: Hedge }
@@ -26,18 +26,29 @@ pub spec fn supplies(hedge: Hedge, placement: Placement, square: Square) -> Bool
   any cube: Cube { hedge.has(cube) and lines_up(placement, cube, square) }
 }
 
-// Returns the squares of one silhouette that no cube supplies, in reading order.
+pub spec fn unsupplied_count(hedge: Hedge, placement: Placement) -> Int {
+  placement.silhouette.squares().count(square => not supplies(hedge, placement, square))
+}
+
+// Returns the squares of one silhouette that no cube supplies.
 pub fn missing_squares(hedge: Hedge, placement: Placement) -> List<Square> {
   claim every square: Square {
     result.has(square)
       == (placement.silhouette.has(square) and not supplies(hedge, placement, square))
   }
 
+  // None is listed twice, so the list's size is the number that are missing.
+  claim is_in_reading_order(result)
+  claim result.size == unsupplied_count(hedge, placement)
+
   shown = Set.of(hedge.cubes().map(cube => placement.square_of(cube)))
+  prove every square: Square { shown.has(square) == supplies(hedge, placement, square) }
   placement.silhouette.squares().filter(square => not shown.has(square))
 }
 
 pub fn Sculpture.missing_count(self) -> Int {
+  claim result == @plan.placements.sum(placement => unsupplied_count(@hedge, placement))
+
   @plan.placements.sum(placement => missing_squares(@hedge, placement).size)
 }
 
@@ -50,6 +61,8 @@ pub fn Sculpture.trim(edit self, thickness: Thickness) {
       supplies(@hedge, placement, square) == supplies(old @hedge, placement, square)
     }
   }
+
+  claim @missing_count() == (old self).missing_count()
 
   trimming.trim(edit @hedge, @plan, thickness)
 }

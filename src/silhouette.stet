@@ -49,9 +49,19 @@ pub fn Silhouette.has(self, square: Square) -> Bool {
     and @lines[square.row - 1].get(square.column - 1) == true
 }
 
-// Returns the filled squares, in reading order.
+// Whether each square comes after those before it, so that none is there twice.
+pub spec fn is_in_reading_order(squares: [Square]) -> Bool {
+  every j in 0..squares.size {
+    every i in 0..j {
+      (squares[i].row, squares[i].column) < (squares[j].row, squares[j].column)
+    }
+  }
+}
+
+// Returns the filled squares.
 pub fn Silhouette.squares(self) -> List<Square> {
   claim every square: Square { result.has(square) == @has(square) }
+  claim is_in_reading_order(result)
 
   var squares = List<Square>()
   for row in @top..@bottom + 1 {
