@@ -1,5 +1,6 @@
 // A set of cubes in which none floats. No other module can make or change one.
 import ./cubes { Cube, touches }
+import ./ways { Way }
 
 // Each piece has one root, which stands on the ground and has a rank of 0. Every other cube touches
 // one of a lower rank, so following the ranks downward always ends on the ground.
@@ -13,6 +14,12 @@ spec fn is_held(ranks: Map<Cube, Size>, cube: Cube, rank: Int) -> Bool {
 
 // The way down from a cube to its root, for the proof below.
 spec fn way_down(hedge: Hedge, cube: Cube) -> [Cube] {
+  claim result.size > 0 and result[0] == cube
+  claim every i in 1..result.size { touches(result[i - 1], result[i]) }
+  claim if hedge.has(cube) {
+    hedge.ranks.get(result[result.size - 1]) == 0 and every step in result { hedge.has(step) }
+  }
+
   decreases hedge.ranks.get(cube) else 0
 
   rank = hedge.ranks.get(cube) else return [cube]
@@ -27,10 +34,12 @@ spec fn way_down(hedge: Hedge, cube: Cube) -> [Cube] {
 pub proof fn nothing_floats(hedge: Hedge, cube: Cube) {
   require hedge.has(cube)
 
-  spec way = way_down(hedge, cube)
-  claim way.size > 0 and way[0] == cube and way[way.size - 1].z == 0
-  claim every step in way { hedge.has(step) }
-  claim every i in 1..way.size { touches(way[i - 1], way[i]) }
+  claim any way: Way {
+    way.grounds(cube) and every step in way.steps { hedge.has(step) }
+  }
+
+  spec down = Way { steps: way_down(hedge, cube) }
+  prove down.grounds(cube) and every step in down.steps { hedge.has(step) }
 }
 
 pub fn Hedge.has(self, cube: Cube) -> Bool { @ranks.has(cube) }

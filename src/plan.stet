@@ -154,9 +154,9 @@ fn upright(view: View, take silhouette: Silhouette, sink: Size, is_mirrored: Boo
   Placement { view, silhouette, corner: Spot { across: 0, up: -sink }, is_mirrored }
 }
 
-// Whether the cube is part of the block, and shows outside no silhouette.
+// Whether the cube is above the ground, and shows outside no silhouette.
 pub spec fn fits(plan: Plan, cube: Cube) -> Bool {
-  plan.block.has(cube) and every placement in plan.placements { is_inside(placement, cube) }
+  cube.z >= 0 and every placement in plan.placements { is_inside(placement, cube) }
 }
 
 pub fn Plan.allows(self, cube: Cube) -> Bool {

@@ -4,12 +4,33 @@ import ./hedge { Hedge, can_hold }
 import ./plan { Placement, Plan, fits, lines_up }
 import ./silhouette { Square, is_in_reading_order }
 import ./trimming { Thickness }
+import ./ways { Way }
 
 pub type Sculpture { pub readonly plan: Plan, pub readonly hedge: Hedge }
   // No cube shows outside any silhouette.
   claim every cube: Cube {
     if @hedge.has(cube) { fits(@plan, cube) }
   }
+
+  // A square is missing just if no cube could supply it. This holds after trimming too.
+  claim every placement in @plan.placements {
+    every square: Square {
+      supplies(@hedge, placement, square) == could_supply(@plan, placement, square)
+    }
+  }
+
+pub spec fn could_supply(plan: Plan, placement: Placement, square: Square) -> Bool {
+  any cube: Cube {
+    lines_up(placement, cube, square) and could_stand(plan, cube)
+  }
+}
+
+// Whether any way at all leads from the cube to the ground without showing outside a silhouette.
+spec fn could_stand(plan: Plan, cube: Cube) -> Bool {
+  any way: Way {
+    way.grounds(cube) and every step in way.steps { fits(plan, step) }
+  }
+}
 
 pub fn carve(take plan: Plan) -> Sculpture {
   claim result.plan == old plan
@@ -19,7 +40,31 @@ pub fn carve(take plan: Plan) -> Sculpture {
     if fits(old plan, cube) and can_hold(result.hedge, cube) { result.hedge.has(cube) }
   }
 
-  Sculpture { hedge: Hedge.grow(plan.allowed_cubes()), plan }
+  grown = Hedge.grow(plan.allowed_cubes())
+  prove every cube: Cube { grown.has(cube) == could_stand(plan, cube) } by {
+    has_all_that_could_stand(grown, plan, cube)
+  }
+
+  Sculpture { hedge: grown, plan }
+}
+
+proof fn has_all_that_could_stand(grown: Hedge, plan: Plan, cube: Cube) {
+  require every other: Cube {
+    if grown.has(other) { fits(plan, other) }
+  }
+
+  require every other: Cube {
+    if fits(plan, other) and can_hold(grown, other) { grown.has(other) }
+  }
+
+  claim grown.has(cube) == could_stand(plan, cube)
+
+  if grown.has(cube) { hedge.nothing_floats(grown, cube) }
+  prove every way: Way {
+    if way.grounds(cube) and every step in way.steps { fits(plan, step) } { grown.has(cube) }
+  } by {
+    ways.started_within(way, step => grown.has(step))
+  }
 }
 
 pub spec fn supplies(hedge: Hedge, placement: Placement, square: Square) -> Bool {

@@ -1,5 +1,5 @@
 import ./model { Sketch }
-import ./samples { Nudge, drawings_of, places_of, stencils_of, texts_of }
+import ./samples { Nudge, drawings_of, places_of, stencils_of, texts_of, two }
 
 test "the cubes and the missing squares match the model" (
   front: Sketch,
@@ -17,4 +17,11 @@ test "the cubes and the missing squares match the model" (
     expect missing.map(square => (square.row, square.column))
       == model.missing(expected, view, stencils[view])
   }
+}
+
+test "a square is still supplied after trimming if its only way to the ground goes up and over" {
+  hook = "###/#.#/#.#/#.."
+  var finished = carve(Plan(two(hook, hook)))
+  finished.trim(1)
+  expect finished.missing_count() == 0
 }
