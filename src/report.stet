@@ -1,7 +1,7 @@
 // The report that tells the designer which squares the hedge doesn't show, and why.
-import ./cubes { Spot, View }
-import ./plan { Placement, Plan, is_moved_by }
-import ./sculpture { Sculpture, missing_squares }
+import ./cubes { Cube, Spot, View }
+import ./plan { Placement, Plan, fits, is_moved_by, lines_up }
+import ./sculpture { Sculpture, could_supply, missing_squares }
 import ./silhouette { Silhouette, Square }
 
 table title(view: View) -> Str {
@@ -25,7 +25,7 @@ pub fn describe(sculpture: Sculpture) -> Text {
     }
 
     for square in missing {
-      why = reason(sculpture.plan, placement, square)
+      why = reason(sculpture.plan, placement, square).text
       report += "  row {square.row}, column {square.column}: {why}\n"
     }
   }
@@ -109,8 +109,33 @@ fn marked_drawing(silhouette: Silhouette, missing: Set<Square>) -> Text {
   drawing
 }
 
-fn reason(plan: Plan, placement: Placement, square: Square) -> Str {
-  if placement.view != :top and placement.spot_of(square).up < 0 { return "it's below the ground" }
-  if plan.has_conflict(placement, square) { return "its cubes would spoil another view" }
-  "its cubes would float"
+table Reason | text: Str {
+  buried     | "it's below the ground"
+  conflict   | "its cubes would spoil another view"
+  floating   | "its cubes would float"
+}
+
+fn reason(plan: Plan, placement: Placement, square: Square) -> Reason {
+  // Only a square that no cube could supply is given a reason.
+  proved require not could_supply(plan, placement, square)
+
+  // Since no cube can supply it, one that fits has no way to the ground.
+  claim (result == :floating)
+    == any cube: Cube { lines_up(placement, cube, square) and fits(plan, cube) }
+
+  claim if result == :buried {
+    every cube: Cube {
+      if lines_up(placement, cube, square) { cube.z < 0 }
+    }
+  }
+
+  claim if result == :conflict {
+    any cube: Cube { lines_up(placement, cube, square) and cube.z >= 0 }
+  }
+
+  spot = placement.spot_of(square)
+  if placement.view != :top and spot.up < 0 { return :buried }
+  prove lines_up(placement, placement.view.cube_at(spot, 0), square)
+  if plan.has_conflict(placement, square) { return :conflict }
+  :floating
 }
