@@ -3,7 +3,7 @@ import ./cubes { Cube }
 import ./hedge { Hedge, can_hold }
 import ./plan { Placement, Plan, fits, lines_up }
 import ./silhouette { Square, is_in_reading_order }
-import ./trimming { Thickness }
+import ./trimming { Thickness, keeps_thickness }
 import ./ways { Way }
 
 pub type Sculpture { pub readonly plan: Plan, pub readonly hedge: Hedge }
@@ -108,6 +108,7 @@ pub fn Sculpture.trim(edit self, thickness: Thickness) {
   }
 
   claim @missing_count() == (old self).missing_count()
+  claim keeps_thickness(old @hedge, @hedge, @plan, thickness)
 
   trimming.trim(edit @hedge, @plan, thickness)
 }

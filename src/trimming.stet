@@ -23,9 +23,30 @@ pub spec fn is_trim_of(before: Hedge, after: Hedge, plan: Plan) -> Bool {
     }
 }
 
+// The cubes that appear in one spot of a view.
+pub spec fn cubes_behind(hedge: Hedge, view: View, spot: Spot) -> [Cube] {
+  claim result.all_distinct(cube => cube)
+  claim every cube: Cube {
+    result.has(cube) == (hedge.has(cube) and view.spot_of(cube) == spot)
+  }
+
+  hedge.cubes().filter(cube => view.spot_of(cube) == spot)
+}
+
+// Whether each spot of each view still has `thickness` cubes behind it, or else all that it had.
+pub spec fn keeps_thickness(before: Hedge, after: Hedge, plan: Plan, thickness: Int) -> Bool {
+  every placement in plan.placements {
+    every spot: Spot {
+      cubes_behind(after, placement.view, spot).size
+        >= min(thickness, cubes_behind(before, placement.view, spot).size)
+    }
+  }
+}
+
 // Cuts spare cubes until each one that's left holds the hedge together.
 pub fn trim(edit hedge: Hedge, plan: Plan, thickness: Thickness) {
   claim is_trim_of(old hedge, hedge, plan)
+  claim keeps_thickness(old hedge, hedge, plan, thickness)
 
   // Cutting at random leaves a bush that gives nothing away between reveals, where cutting from the
   // outside in would leave crossed cut-outs. The seed is fixed, so that a run can be repeated.
@@ -50,6 +71,7 @@ fn cut_if_spare(
   is_thorough: Bool,
 ) {
   claim is_trim_of(old hedge, hedge, plan)
+  claim keeps_thickness(old hedge, hedge, plan, thickness)
 
   if not hedge.has(cube) { return }
   is_spare = plan.placements.all(
@@ -57,6 +79,32 @@ fn cut_if_spare(
   )
   if is_spare and not hedge.cut_if_loose(cube) and is_thorough {
     _ = hedge.cut_if_rest_stands(cube)
+  }
+
+  prove every view: View {
+    every spot: Spot {
+      cubes_behind(hedge, view, spot).size + Int(is_spare and view.spot_of(cube) == spot)
+        >= cubes_behind(old hedge, view, spot).size
+    }
+  } by {
+    loses_one_at_most(old hedge, hedge, cube, view, spot)
+  }
+}
+
+proof fn loses_one_at_most(before: Hedge, after: Hedge, cut: Cube, view: View, spot: Spot) {
+  require every cube: Cube {
+    if before.has(cube) { after.has(cube) or cube == cut }
+  }
+
+  spec is_lost = view.spot_of(cut) == spot and not after.has(cut)
+  spec had = cubes_behind(before, view, spot)
+  spec kept = cubes_behind(after, view, spot)
+  claim had.size <= kept.size + Int(is_lost)
+
+  if view.spot_of(cut) == spot and not after.has(cut) {
+    pigeonhole(had, cube => cube, kept + [cut])
+  } else {
+    pigeonhole(had, cube => cube, kept)
   }
 }
 
@@ -67,17 +115,30 @@ fn has_others_in_line(
   cube: Cube,
   wanted: Thickness,
 ) -> Bool {
+  proved require hedge.has(cube)
+
   claim if result {
     any other: Cube {
       hedge.has(other) and other != cube and view.spot_of(other) == view.spot_of(cube)
     }
   }
 
+  claim if result { cubes_behind(hedge, view, view.spot_of(cube)).size > wanted }
+
+  spec var seen: [Cube] = [cube]
   var found = 0
   for along in 0..block.length_along(view) {
+    invariant seen.size == found + 1 and seen.all_distinct(each => each)
+    invariant every each in seen {
+      cubes_behind(hedge, view, view.spot_of(cube)).has(each)
+        and (each == cube or view.along_of(each) < along)
+    }
+
     other = view.cube_at(view.spot_of(cube), along)
     if other != cube and hedge.has(other) {
       found += 1
+      spec seen = seen + [other]
+      proof pigeonhole(seen, each => each, cubes_behind(hedge, view, view.spot_of(cube)))
       if found >= wanted { return true }
     }
   }
