@@ -1,15 +1,27 @@
 // A set of cubes in which none floats. No other module can make or change one.
+part proofs/pieces
+
 import ./cubes { Cube, touches }
-import ./ways { Way }
+import ./ways { Way, are_joined }
 
 // Each piece has one root, which stands on the ground and has a rank of 0. Every other cube touches
 // one of a lower rank, so following the ranks downward always ends on the ground.
 pub type Hedge { ranks: Map<Cube, Size> }
   claim every cube, rank in @ranks { is_held(@ranks, cube, rank) }
+  claim has_roots_apart(@ranks, @ranks.keys())
 
 spec fn is_held(ranks: Map<Cube, Size>, cube: Cube, rank: Int) -> Bool {
   if rank == 0 { return cube.z == 0 }
   any other, lower in ranks { touches(cube, other) and lower < rank }
+}
+
+// Whether no way through the room leads from one root to another.
+spec fn has_roots_apart(ranks: Map<Cube, Size>, room: [Cube]) -> Bool {
+  every a: Cube {
+    every b: Cube {
+      if ranks.get(a) == 0 and ranks.get(b) == 0 and are_joined(room, a, b) { a == b }
+    }
+  }
 }
 
 // The way down from a cube to its root, for the proof below.
@@ -44,7 +56,33 @@ pub proof fn nothing_floats(hedge: Hedge, cube: Cube) {
 
 pub fn Hedge.has(self, cube: Cube) -> Bool { @ranks.has(cube) }
 pub fn Hedge.size(self) -> Size { @ranks.size }
-pub fn Hedge.piece_count(self) -> Int { @ranks.count((_, rank) => rank == 0) }
+
+pub fn Hedge.piece_count(self) -> Int {
+  // It counts a list that has one cube from each piece.
+  claim result == roots_of(self).size and has_one_per_piece(roots_of(self), @cubes())
+
+  proof one_root_per_piece(self)
+  @ranks.count((_, rank) => rank == 0)
+}
+
+spec fn roots_of(hedge: Hedge) -> [Cube] {
+  claim result.all_distinct(root => root)
+  claim every cube: Cube { result.has(cube) == (hedge.ranks.get(cube) == 0) }
+  claim result.size == hedge.ranks.entry_list().count(entry => entry.value == 0)
+
+  hedge.ranks.entry_list().filter(entry => entry.value == 0).map(entry => entry.key)
+}
+
+// Whether the samples are one cube from each piece.
+spec fn has_one_per_piece(samples: [Cube], cubes: [Cube]) -> Bool {
+  (every sample in samples { cubes.has(sample) })
+    and (every cube in cubes {
+      any sample in samples { are_joined(cubes, cube, sample) }
+    })
+    and every j in 0..samples.size {
+      every i in 0..j { not are_joined(cubes, samples[i], samples[j]) }
+    }
+}
 
 pub fn Hedge.cubes(self) -> List<Cube> {
   claim every cube: Cube { result.has(cube) == @has(cube) }
@@ -70,9 +108,28 @@ pub fn Hedge.grow(room: Set<Cube>) -> Hedge {
 
   var ranks = Map<Cube, Size>()
   for root in room {
-    if root.z == 0 and not ranks.has(root) { grow_piece(edit ranks, root, room) }
+    invariant has_roots_apart(ranks, room.keys())
+
+    if root.z == 0 and not ranks.has(root) {
+      prove every other: Cube {
+        if are_joined(room.keys(), root, other) { not ranks.has(other) }
+      } by {
+        if ranks.has(other) {
+          ways.joined_within(room.keys(), root, other, cube => ranks.has(cube))
+        }
+      }
+
+      prove every other: Cube {
+        if are_joined(room.keys(), other, root) { are_joined(room.keys(), root, other) }
+      } by {
+        ways.joined_both_ways(room.keys(), other, root)
+      }
+
+      grow_piece(edit ranks, root, room)
+    }
   }
 
+  proof roots_stay_apart(ranks, room.keys(), ranks)
   Hedge { ranks }
 }
 
@@ -92,6 +149,9 @@ fn grow_piece(edit ranks: Map<Cube, Size>, root: Cube, room: Set<Cube>) {
   proved require is_sound(ranks, room) and every cube, _ in ranks { has_spread(ranks, cube, room) }
   claim is_sound(ranks, room) and every cube, _ in ranks { has_spread(ranks, cube, room) }
   claim ranks.has(root) and every cube, _ in old ranks { ranks.has(cube) }
+  claim every cube: Cube {
+    if ranks.get(cube) == 0 { cube == root or (old ranks).get(cube) == 0 }
+  }
 
   ranks[root] = 0
   var queue: List<Cube> = [root], done = 0
@@ -108,6 +168,10 @@ fn grow_piece(edit ranks: Map<Cube, Size>, root: Cube, room: Set<Cube>) {
 fn sprout(edit ranks: Map<Cube, Size>, tip: Cube, room: Set<Cube>, edit queue: List<Cube>) {
   proved require is_sound(ranks, room) and ranks.has(tip)
   claim is_sound(ranks, room) and has_spread(ranks, tip, room)
+  claim every cube: Cube {
+    if ranks.get(cube) == 0 { (old ranks).get(cube) == 0 }
+  }
+
   claim (old queue).is_prefix_of(queue)
   claim every cube: Cube {
     ranks.has(cube) == ((old ranks).has(cube) or queue[old queue.size..].has(cube))
@@ -152,6 +216,7 @@ pub fn Hedge.cut_if_loose(edit self, cube: Cube) -> Bool {
   }
 
   @ranks.swap_remove(cube)
+  proof roots_stay_apart(old @ranks, (old @ranks).keys(), @ranks)
   true
 }
 
