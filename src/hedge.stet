@@ -205,10 +205,21 @@ pub spec fn differs_by_cut(before: Hedge, after: Hedge, cube: Cube, is_cut: Bool
   }
 }
 
+// Whether any two cubes that were in one piece, and that are both left, are still in one piece.
+pub spec fn splits_no_piece(before: Hedge, after: Hedge) -> Bool {
+  every a: Cube {
+    every b: Cube {
+      if after.has(a) and after.has(b) and are_joined(before.cubes(), a, b) {
+        are_joined(after.cubes(), a, b)
+      }
+    }
+  }
+}
+
 // Removes the cube if each of its neighbors has something else of a lower rank to hold on to.
 // That's quick to tell, but it misses a cube that could go if the ranks were worked out again.
 pub fn Hedge.cut_if_loose(edit self, cube: Cube) -> Bool {
-  claim differs_by_cut(old self, self, cube, result)
+  claim differs_by_cut(old self, self, cube, result) and splits_no_piece(old self, self)
 
   if not @has(cube) { return false }
   for neighbor in cube.neighbors() {
@@ -217,6 +228,8 @@ pub fn Hedge.cut_if_loose(edit self, cube: Cube) -> Bool {
 
   @ranks.swap_remove(cube)
   proof roots_stay_apart(old @ranks, (old @ranks).keys(), @ranks)
+  proof pigeonhole(roots_of(self), root => root, roots_of(old self))
+  proof a_split_adds_a_root(old self, self, cube)
   true
 }
 
@@ -232,7 +245,7 @@ fn Hedge.is_held_without(self, cube: Cube, lost: Cube) -> Bool {
 // Removes the cube unless that would leave another floating or split a piece in two. If it can go,
 // the whole hedge is grown again, for its new ranks.
 pub fn Hedge.cut_if_rest_stands(edit self, cube: Cube) -> Bool {
-  claim differs_by_cut(old self, self, cube, result)
+  claim differs_by_cut(old self, self, cube, result) and splits_no_piece(old self, self)
 
   rank = @ranks.get(cube) else return false
   if rank > 0 and cube.neighbors().any(neighbor => @hangs_from(neighbor, cube)) { return false }
@@ -244,6 +257,7 @@ pub fn Hedge.cut_if_rest_stands(edit self, cube: Cube) -> Bool {
     return false
   }
 
+  proof a_split_adds_a_root(self, regrown, cube)
   self = regrown
   true
 }

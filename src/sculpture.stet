@@ -1,6 +1,6 @@
 // A hedge together with the plan that it was carved to, and the squares that it fails to show.
 import ./cubes { Cube }
-import ./hedge { Hedge, can_hold }
+import ./hedge { Hedge, can_hold, splits_no_piece }
 import ./plan { Placement, Plan, fits, lines_up }
 import ./silhouette { Square, is_in_reading_order }
 import ./trimming { Thickness, keeps_thickness }
@@ -109,6 +109,7 @@ pub fn Sculpture.trim(edit self, thickness: Thickness) {
 
   claim @missing_count() == (old self).missing_count()
   claim keeps_thickness(old @hedge, @hedge, @plan, thickness)
+  claim splits_no_piece(old @hedge, @hedge)
 
   trimming.trim(edit @hedge, @plan, thickness)
 }

@@ -1,7 +1,7 @@
 // Cuts away the growth that no view needs.
 import random
 import ./cubes { Block, Cube, Spot, View }
-import ./hedge { Hedge }
+import ./hedge { Hedge, splits_no_piece }
 import ./plan { Plan }
 
 // How many cubes to leave behind each square, where there are that many.
@@ -45,7 +45,7 @@ pub spec fn keeps_thickness(before: Hedge, after: Hedge, plan: Plan, thickness: 
 
 // Cuts spare cubes until each one that's left holds the hedge together.
 pub fn trim(edit hedge: Hedge, plan: Plan, thickness: Thickness) {
-  claim is_trim_of(old hedge, hedge, plan)
+  claim is_trim_of(old hedge, hedge, plan) and splits_no_piece(old hedge, hedge)
   claim keeps_thickness(old hedge, hedge, plan, thickness)
 
   // Cutting at random leaves a bush that gives nothing away between reveals, where cutting from the
@@ -70,7 +70,7 @@ fn cut_if_spare(
   thickness: Thickness,
   is_thorough: Bool,
 ) {
-  claim is_trim_of(old hedge, hedge, plan)
+  claim is_trim_of(old hedge, hedge, plan) and splits_no_piece(old hedge, hedge)
   claim keeps_thickness(old hedge, hedge, plan, thickness)
 
   if not hedge.has(cube) { return }

@@ -15,7 +15,11 @@ proof fn roots_stay_apart(ranks: Map<Cube, Size>, room: [Cube], fewer: Map<Cube,
   }
 }
 
-spec fn root_of(hedge: Hedge, cube: Cube) -> Cube { way_down(hedge, cube).last() else cube }
+spec fn root_of(hedge: Hedge, cube: Cube) -> Cube {
+  claim if hedge.ranks.get(cube) == 0 { result == cube }
+
+  way_down(hedge, cube).last() else cube
+}
 
 proof fn is_joined_to_root(hedge: Hedge, cube: Cube) {
   require hedge.has(cube)
@@ -34,4 +38,128 @@ proof fn one_root_per_piece(hedge: Hedge) {
   } by {
     is_joined_to_root(hedge, cube)
   }
+}
+
+proof fn roots_tell_pieces(hedge: Hedge, a: Cube, b: Cube) {
+  require hedge.has(a) and hedge.has(b)
+  claim are_joined(hedge.ranks.keys(), a, b) == (root_of(hedge, a) == root_of(hedge, b))
+
+  spec cubes = hedge.ranks.keys()
+  spec a_root = root_of(hedge, a)
+  spec b_root = root_of(hedge, b)
+  is_joined_to_root(hedge, a)
+  is_joined_to_root(hedge, b)
+  if a_root == b_root {
+    ways.joined_both_ways(cubes, b, b_root)
+    ways.joined_through(cubes, a, a_root, b)
+  } else if are_joined(cubes, a, b) {
+    ways.joined_both_ways(cubes, a, a_root)
+    ways.joined_through(cubes, a, b, b_root)
+    ways.joined_through(cubes, a_root, a, b_root)
+  }
+}
+
+// A cut that leaves no more roots than there were splits no piece.
+proof fn a_split_adds_a_root(before: Hedge, after: Hedge, cut: Cube) {
+  require before.has(cut) and differs_by_cut(before, after, cut, true)
+  require roots_of(after).size <= roots_of(before).size
+  claim splits_no_piece(before, after)
+
+  spec had = before.ranks.keys()
+  prove every a: Cube {
+    every b: Cube {
+      if after.has(a) and after.has(b) and are_joined(had, a, b) {
+        are_joined(after.ranks.keys(), a, b)
+      }
+    }
+  } by {
+    if had.first_where(other => touches(cut, other)) is some(neighbor) {
+      joined_if_no_piece_is_lost(before, after, cut, neighbor, a, b)
+    } else {
+      joined_without_a_lone_cube(before, after, cut, a, b)
+    }
+  }
+}
+
+proof fn joined_without_a_lone_cube(before: Hedge, after: Hedge, cut: Cube, a: Cube, b: Cube) {
+  require differs_by_cut(before, after, cut, true)
+  require every other in before.ranks.keys() { not touches(cut, other) }
+  require after.has(a) and are_joined(before.ranks.keys(), a, b)
+  claim are_joined(after.ranks.keys(), a, b)
+
+  prove every way: Way {
+    if way.leads(a, b) and every step in way.steps { before.ranks.keys().has(step) } {
+      are_joined(after.ranks.keys(), a, b)
+    }
+  } by {
+    prove every i in 1..way.steps.size {
+      before.has(way.steps[i - 1]) and touches(way.steps[i], way.steps[i - 1])
+    }
+
+    prove every i in 0..way.steps.size { way.steps[i] != cut }
+    prove every step in way.steps { after.ranks.keys().has(step) }
+    ways.joins(after.ranks.keys(), way, a, b)
+  }
+}
+
+// One cube that's left of the piece that had this root. For `a`'s piece, that's
+// `a`.
+spec fn heir_of(before: Hedge, cut: Cube, neighbor: Cube, a: Cube, root: Cube) -> Cube {
+  if root == root_of(before, a) { a } else if root == cut { neighbor } else { root }
+}
+
+// Each old piece has an heir in a new piece of its own. That uses up the new pieces, so `b` shares
+// one with an heir, which can only be `a`.
+proof fn joined_if_no_piece_is_lost(
+  before: Hedge,
+  after: Hedge,
+  cut: Cube,
+  neighbor: Cube,
+  a: Cube,
+  b: Cube,
+) {
+  require before.has(cut) and differs_by_cut(before, after, cut, true)
+  require roots_of(after).size <= roots_of(before).size
+  require before.has(neighbor) and touches(cut, neighbor)
+  require after.has(a) and after.has(b) and are_joined(before.ranks.keys(), a, b)
+  claim are_joined(after.ranks.keys(), a, b)
+
+  ways.touching_joins(before.ranks.keys(), cut, neighbor)
+  roots_tell_pieces(before, cut, neighbor)
+  roots_tell_pieces(before, a, b)
+  roots_tell_pieces(after, a, b)
+  prove every cube: Cube {
+    if after.has(cube) {
+      roots_of(after).has(root_of(after, cube))
+        and root_of(before, root_of(after, cube)) == root_of(before, cube)
+    }
+  } by {
+    new_root_is_in_old_piece(before, after, cube)
+  }
+
+  prove every root in roots_of(before) { root_of(before, root) == root }
+  prove every root in roots_of(before) {
+    after.has(heir_of(before, cut, neighbor, a, root))
+      and root_of(before, heir_of(before, cut, neighbor, a, root)) == root
+  }
+
+  pigeonhole(
+    roots_of(before),
+    root => root_of(after, heir_of(before, cut, neighbor, a, root)),
+    roots_of(after),
+  )
+  prove roots_of(after).has(root_of(after, b))
+}
+
+proof fn new_root_is_in_old_piece(before: Hedge, after: Hedge, cube: Cube) {
+  require after.has(cube) and every other: Cube {
+    if after.has(other) { before.has(other) }
+  }
+
+  claim after.ranks.get(root_of(after, cube)) == 0
+  claim root_of(before, root_of(after, cube)) == root_of(before, cube)
+
+  is_joined_to_root(after, cube)
+  ways.joined_among_more(after.ranks.keys(), before.ranks.keys(), cube, root_of(after, cube))
+  roots_tell_pieces(before, cube, root_of(after, cube))
 }
