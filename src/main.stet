@@ -2,8 +2,9 @@
 import cli
 import io
 import system
+import ./hedge { splits_no_piece }
 import ./output
-import ./plan { Drawings }
+import ./plan { Drawings, Plan, is_plan_for }
 import ./render
 import ./report
 import ./sculpture { Sculpture }
@@ -57,7 +58,57 @@ fn save(folder: Path, finished: Sculpture, summary: Str, options: Options) {
   output.save(folder, render.Scene(finished), stills, options.size, summary)
 }
 
+// Whether the plan's silhouette at this position is the one that was read from the file.
+spec fn was_read(plan: Plan, position: Int, file: cli.File) -> Bool {
+  any read_silhouette(from) returned drawing {
+    from == file
+      and plan.placements.get(position) is some(placement)
+      and placement.silhouette == drawing
+  }
+}
+
 fn run(options: Options) {
+  // The hedge that's reported is made from the drawings that were named, as the options say.
+  claim before report.describe(finished) {
+    was_read(finished.plan, 0, options.front)
+      and was_read(finished.plan, 1, options.side)
+      and if options.top is some(file) {
+        was_read(finished.plan, 2, file)
+      } else {
+        finished.plan.placements.size == 2
+      }
+  }
+
+  claim before report.describe(finished) {
+    search.is_allowed(finished.plan.layout, options.shift, not options.no_mirror)
+  }
+
+  claim before report.describe(finished) {
+    last sculpture.carve(_) returned carved
+      and trimming.keeps_thickness(carved.hedge, finished.hedge, finished.plan, options.thickness)
+      and splits_no_piece(carved.hedge, finished.hedge)
+  }
+
+  // No more squares are missing from it than if the drawings had been carved as given.
+  claim before report.describe(finished) {
+    last search.best_plan(drawings, _, _) returned _
+      and is_plan_for(finished.plan, drawings)
+      and finished.missing_count() <= sculpture.carve(Plan(drawings)).missing_count()
+  }
+
+  // That same hedge is filmed, and its report is the one that's saved and printed.
+  claim before render.Scene.new(filmed) {
+    last report.describe(finished) returned _ and identical(filmed, finished)
+  }
+
+  claim before output.save(_, _, _, _, saved) {
+    last report.describe(_) returned summary and saved == summary
+  }
+
+  claim if succeeds {
+    last report.describe(_) returned summary and io.printed() == summary.bytes
+  }
+
   drawings = Drawings {
     front: read_silhouette(options.front),
     side: read_silhouette(options.side),
