@@ -29,4 +29,5 @@
 - The same drawings and options always give the same hedge and frames.
 - If no cube can stand, the turntable is empty and every square is reported.
 - A run removes only report.txt and files named frame-NNNN.ppm, and refuses to start saving if one of
-  those is a drawing. Runs into the same folder take turns. The report is saved last.
+  those is a drawing. Runs into the same folder take turns. The report is saved last, so even
+  after a power cut, a folder that has a report has all of that run's frames and no others.

@@ -132,6 +132,8 @@ fn report_error(exit_code: u8, message: Str) -> u8 {
 }
 
 fn main() -> u8 {
+  claim never uses files except [files.read, output.save]
+
   options = cli.read<Options>("hedge") catch e { return cli.report(e) }
   run(options) catch failure {
     return match failure {

@@ -92,11 +92,36 @@ test "a shorter run removes the old frames, and nothing else" with scenarios {
 }
 
 test "a drawing is never replaced by the output" with scenarios {
+  name = each("report.txt", "frame-0000.ppm", "frame-9999.ppm")
+  drawings = each("{name} ell", "ell {name}", "ell tee {name}")
   with_drawings(() => {
-    write_file("report.txt", "#")
-    expect run_command("ell report.txt --out . {small}")
-      == refusal("report.txt: the output would replace this drawing")
-    expect read_file("report.txt") == "#"
+    write_file(name, "#")
+    expect run_command("{drawings} --out . {small}")
+      == refusal("{name}: the output would replace this drawing")
+    expect read_file(name) == "#"
+  })
+}
+
+fn saved_in(folder: Str) -> List<List<u8>?> {
+  List.filled_by(7, number => read_file_bytes("{folder}/frame-{number.zero_pad(4)}.ppm"))
+    + [read_file_bytes("{folder}/report.txt")]
+}
+
+test "however a run is cut short, a folder that has a report has just that run's frames"
+    with scenarios {
+  tiny = "--size 16 --turn 1 --pause 1"
+  with_drawings(() => {
+    expect run_command("ell tee --out whole {tiny}").exit_code == 0
+    expect run_command("tee ell tee --out a {tiny}").exit_code == 0
+    earlier = saved_in("a")
+    outcome = simulate(() => run_command("ell tee --out a {tiny}"))
+    if outcome.exit_code == 0 { expect read_file("a/report.txt") == outcome.stdout }
+    if read_file("a/report.txt") is not none {
+      expect saved_in("a") == earlier or saved_in("a") == saved_in("whole")
+    }
+
+    expect run_command("ell tee --out a {tiny}").exit_code == 0
+    expect saved_in("a") == saved_in("whole")
   })
 }
 

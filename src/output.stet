@@ -12,30 +12,52 @@ fn is_output(name: Str) -> Bool {
   number.size == 4 and number.bytes.all(byte => byte.is_digit())
 }
 
+fn path_in(folder: Path, name: Str) -> Path { "{folder}/{name}" }
+
 // Whether saving in the folder would replace or remove this file.
 pub fn would_replace(folder: Path, file: Path) -> Bool {
   names = io.list_names(folder) catch io.Error { reason: :missing, .. } { return false }
-  names.any(name => is_output(name) and io.is_same_file("{folder}/{name}", file))
+  names.any(name => is_output(name) and io.is_same_file(path_in(folder, name), file))
 }
 
 // An earlier run's files go first, so that none of its frames is left at the end of a shorter
 // animation. The report comes last, so a folder that has one has all of its frames.
 pub fn save(folder: Path, scene: Scene, stills: [Still], side: Side, report: Str) {
-  io.make_folders(folder)
-  _lock = io.lock("{folder}/")
-  io.remove("{folder}/{report_name}")
-  for name in io.list_names(folder) {
-    if is_output(name) { io.remove("{folder}/{name}", durable: false) }
+  // It removes nothing but a run's files, and only once it's this run's turn.
+  claim before io.remove(removed, _) {
+    io.lock returned _ and any name: Text { is_output(name) and removed == path_in(folder, name) }
   }
 
-  var number = 0
+  claim never uses files except [
+    files.read,
+    io.make_folders,
+    io.lock,
+    io.remove,
+    io.save,
+    io.sync,
+    io.sync_all,
+  ]
+
+  io.make_folders(folder)
+  _lock = io.lock("{folder}/")
+  io.remove(path_in(folder, report_name))
+  for name in io.list_names(folder) {
+    if is_output(name) { io.remove(path_in(folder, name), durable: false) }
+  }
+
+  var frames = List<Path>()
   for still in stills {
     picture = scene.picture(still.pose, side)
     for _ in 0..still.frames {
-      io.save("{folder}/frame-{number.zero_pad(4)}.ppm", picture, durable: false)
-      number += 1
+      frame = path_in(folder, "frame-{frames.size.zero_pad(4)}.ppm")
+      io.save(frame, picture, durable: false)
+      frames.push(frame)
     }
   }
 
-  io.save("{folder}/{report_name}", report)
+  // Without these, a power cut could keep the report, and yet empty the frames or bring old ones
+  // back.
+  io.sync_all(frames)
+  io.sync(folder)
+  io.save(path_in(folder, report_name), report)
 }
