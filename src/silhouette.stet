@@ -1,4 +1,5 @@
 // A silhouette is drawn as text, with # for a filled square, and . or a space for an empty one.
+part proofs/edges
 
 // A place in a drawing. Rows and columns count from 1 at the top left of the file, as in an editor.
 pub data Square { row: Int, column: Int }
@@ -21,10 +22,48 @@ pub fn DrawingError.message(self) -> Text {
   }
 }
 
+spec fn is_drawing(rows: [Str]) -> Bool {
+  rows.any(row => row.has('#')) and every row in rows {
+    every byte in row.bytes { byte is '#' | '.' | ' ' }
+  }
+}
+
+// Whether the drawing has a # in this square.
+spec fn is_marked(rows: [Str], square: Square) -> Bool {
+  rows.get(square.row - 1) is some(row) and row.bytes.get(square.column - 1) == '#'
+}
+
+// Whether a filled square lies on each of the four edges.
+spec fn has_no_margin(silhouette: Silhouette) -> Bool {
+  uses_row(silhouette, silhouette.top)
+    and uses_row(silhouette, silhouette.bottom)
+    and uses_column(silhouette, silhouette.left)
+    and uses_column(silhouette, silhouette.right)
+}
+
+spec fn uses_row(silhouette: Silhouette, row: Int) -> Bool {
+  any square: Square { silhouette.has(square) and square.row == row }
+}
+
+spec fn uses_column(silhouette: Silhouette, column: Int) -> Bool {
+  any square: Square { silhouette.has(square) and square.column == column }
+}
+
 // Lines may differ in length. What's past the end of a line is empty.
 pub fn parse(drawing: Str) -> Silhouette {
+  spec rows = drawing.trim_prefix("\u{feff}").lines()
+  claim if succeeds {
+    every square: Square { result.has(square) == is_marked(rows, square) }
+  }
+
+  claim if succeeds { has_no_margin(result) }
+  claim succeeds == is_drawing(rows)
+
   var lines = List<List<Bool>>()
   for index, line in drawing.trim_prefix("\u{feff}").lines() {
+    invariant lines.size == index
+    invariant every row, filled in lines { filled == rows[row].bytes.map(byte => byte == '#') }
+
     if line.bytes.find_where(byte => byte is not '#' | '.' | ' ') is some(at) {
       fail DrawingError.bad_character(Square { row: index + 1, column: at + 1 })
     }
@@ -37,7 +76,16 @@ pub fn parse(drawing: Str) -> Silhouette {
   left = lines.filter_map(line => line.find(true)).min() else panic("the top row has a #")
   right = lines.filter_map(line => line.find_last_where(is_filled => is_filled)).max()
     else panic("the top row has a #")
-  Silhouette { lines, top: top + 1, bottom: bottom + 1, left: left + 1, right: right + 1 }
+  silhouette = Silhouette {
+    lines,
+    top: top + 1,
+    bottom: bottom + 1,
+    left: left + 1,
+    right: right + 1,
+  }
+
+  proof edges_are_filled(silhouette)
+  silhouette
 }
 
 pub fn Silhouette.width(self) -> Size { @right - @left + 1 }
