@@ -3,6 +3,8 @@ import server/scenarios {
   CommandResult, check_concurrent, read_file, read_file_bytes, run_command, start_command,
   write_file,
 }
+import ./model { Moves, Sketch }
+import ./samples { texts_of }
 
 fn with_drawings(scene: fn()) {
   scenarios.run(
@@ -60,6 +62,60 @@ test "surplus growth is trimmed to the thickness that's asked for" with scenario
     write_file("bar", "##")
     expect run_command("bar bar").stdout.starts_with("The hedge has 3 cubes, in 1 piece.")
     expect run_command("bar bar --thickness 2").stdout.starts_with("The hedge has 4 cubes")
+  })
+}
+
+// Reads the line of a view's section that says how its drawing was moved.
+fn moves_in(section: Str) -> Moves {
+  var moves = Moves {}
+  said = section.lines().get(1)?.strip_prefix("  It's ")?.strip_suffix(".") else return moves
+  for move in said.split_text(" and ") {
+    words = move.words().list()
+    by = words.get(1)?.to_int() else 0
+    match words {
+      ["mirrored"] => moves.is_mirrored = true
+      ["shifted", _, "to", "the", "right"] => moves.right += by
+      ["shifted", _, "to", "the", "left"] => moves.right -= by
+      ["shifted", _, "to", "the", "back"] => moves.up += by
+      ["shifted", _, "to", "the", "front"] | ["sunk", _, _, "into", "the", "ground"] =>
+        moves.up -= by
+      else => panic("the report has an unknown move")
+    }
+  }
+
+  moves
+}
+
+type SmallReach = Int where 0 <= it <= 2
+
+test "whoever makes the report's moves by hand finds just the squares that it lists" (
+  front: Sketch,
+  side: Sketch,
+  top: Sketch?,
+  reach: SmallReach,
+  may_mirror: Bool,
+) with scenarios {
+  texts = texts_of(front, side, top) else return
+  with_drawings(() => {
+    titles = ["Front", "Side", "Top"][..texts.size].map(title => "{title}")
+    for view, text in texts { write_file(titles[view], text) }
+    options = "--shift {reach}" + if may_mirror { "" } else { " --no-mirror" }
+    printed = run_command("{titles.join(" ")} {options}").stdout
+    sections = printed.split_text("\n\n").list()[1..].map(section => "{section}")
+    expect sections.size == texts.size
+
+    moves = sections.map(section => moves_in(section))
+    stencils = model.moved(texts, moves)
+    for view, section in sections {
+      expect max(moves[view].right.abs(), moves[view].up.abs()) <= reach
+      expect may_mirror or not moves[view].is_mirrored
+
+      (findings, lost) = model.findings(stencils, view)
+      total = model.marks(texts[view]).size.with_noun("square", "squares")
+      lines = section.lines().map(line => "{line}")
+      expect lines[0] == "{titles[view]}: {lost} of {total} missing"
+      expect lines[1 + Int(moves[view] != Moves {})..] == findings
+    }
   })
 }
 

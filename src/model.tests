@@ -46,6 +46,29 @@ pub fn Stencil.position(self, mark: (Int, Int)) -> (Int, Int) {
   (@across + column - left, @up + bottom - mark.0)
 }
 
+// What's been done to one drawing. Sinking it is a move down.
+pub data Moves { is_mirrored: Bool = false, right: Int = 0, up: Int = 0 }
+
+// Returns a drawing's width and height, without its margins.
+fn size_of(drawing: Str) -> (Int, Int) {
+  stencil = Stencil { drawing, across: 0, up: 0, is_mirrored: false }
+  spots = marks(drawing).map(mark => stencil.position(mark))
+  width = spots.map(spot => spot.0 + 1).max() else panic("a drawing has a mark")
+  height = spots.map(spot => spot.1 + 1).max() else panic("a drawing has a mark")
+  (width, height)
+}
+
+// Stands the front and the side on the ground, centers the top over them, and makes the moves.
+pub fn moved(drawings: [Text], moves: [Moves]) -> List<Stencil> {
+  sizes = drawings.map(drawing => size_of(drawing))
+  List.filled_by(drawings.size, view => Stencil {
+    drawing: drawings[view],
+    across: moves[view].right + if view == 2 { (sizes[0].0 - sizes[2].0) / 2 } else { 0 },
+    up: moves[view].up + if view == 2 { (sizes[1].0 - sizes[2].1) / 2 } else { 0 },
+    is_mirrored: moves[view].is_mirrored,
+  })
+}
+
 // The stencils are for the front, the side and perhaps the top, in that order.
 pub fn seen_from(view: Int, place: Place) -> (Int, Int) {
   (x, y, z) = place
@@ -69,7 +92,8 @@ pub fn without_floating(places: Set<Place>) -> Set<Place> {
   }
 }
 
-pub fn carved(stencils: [Stencil]) -> Set<Place> {
+// Returns the cubes that show outside no stencil, even if they float.
+pub fn fitting(stencils: [Stencil]) -> Set<Place> {
   pictures: List<Picture> =
     stencils.map(stencil => Set.of(marks(stencil.drawing).map(mark => stencil.position(mark))))
   var places = Set<Place>()
@@ -80,13 +104,50 @@ pub fn carved(stencils: [Stencil]) -> Set<Place> {
     }
   }
 
-  without_floating(places)
+  places
 }
+
+pub fn carved(stencils: [Stencil]) -> Set<Place> { without_floating(fitting(stencils)) }
 
 // Returns the (row, column) of each mark that no cube is seen in.
 pub fn missing(places: Set<Place>, view: Int, stencil: Stencil) -> List<(Int, Int)> {
   seen = Set.of(places.map(place => seen_from(view, place)))
   marks(stencil.drawing).filter(mark => not seen.has(stencil.position(mark)))
+}
+
+// Returns what the report should say of one view after its moves, and how many squares it lacks.
+pub fn findings(stencils: [Stencil], view: Int) -> (List<Text>, Int) {
+  stencil = stencils[view]
+  drawn = marks(stencil.drawing)
+  lost = missing(carved(stencils), view, stencil)
+  if lost.is_empty() { return ([], 0) }
+
+  var lines = List<Text>()
+  (width, height) = size_of(stencil.drawing)
+  left = drawn.map(mark => mark.1).min() else panic("a drawing has a mark")
+  for row in drawn[0].0..drawn[0].0 + height {
+    picture = List.filled_by(width, inset => {
+      mark = (row, left + inset)
+      if lost.has(mark) { "?" } else if drawn.has(mark) { "#" } else { "." }
+    })
+
+    lines.push("    {picture.join("")}")
+  }
+
+  blocked = missing(fitting(stencils), view, stencil)
+  for mark in lost {
+    why = if view < 2 and stencil.position(mark).1 < 0 {
+      "it's below the ground"
+    } else if blocked.has(mark) {
+      "its cubes would spoil another view"
+    } else {
+      "its cubes would float"
+    }
+
+    lines.push("  row {mark.0}, column {mark.1}: {why}")
+  }
+
+  (lines, lost.size)
 }
 
 // Gives each cube the lowest place in its piece, so that two are joined if they get the same one.
