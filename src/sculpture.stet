@@ -1,5 +1,7 @@
 // A hedge together with the plan that it was carved to, and the squares that it fails to show.
-import ./cubes { Cube }
+part proofs/standing
+
+import ./cubes { Cube, touches }
 import ./hedge { Hedge, can_hold, splits_no_piece }
 import ./plan { Placement, Plan, fits, lines_up }
 import ./silhouette { Square, is_in_reading_order }
@@ -26,10 +28,19 @@ pub spec fn could_supply(plan: Plan, placement: Placement, square: Square) -> Bo
 }
 
 // Whether any way at all leads from the cube to the ground without showing outside a silhouette.
-spec fn could_stand(plan: Plan, cube: Cube) -> Bool {
+pub spec fn could_stand(plan: Plan, cube: Cube) -> Bool {
   any way: Way {
     way.grounds(cube) and every step in way.steps { fits(plan, step) }
   }
+}
+
+// The number of the plan's squares that no cube could supply.
+pub spec fn fewest_missing(plan: Plan) -> Int {
+  plan.placements.sum(placement => fewest_missing_from(plan, placement))
+}
+
+pub spec fn fewest_missing_from(plan: Plan, placement: Placement) -> Int {
+  placement.silhouette.squares().count(square => not could_supply(plan, placement, square))
 }
 
 pub fn carve(take plan: Plan) -> Sculpture {
@@ -46,25 +57,6 @@ pub fn carve(take plan: Plan) -> Sculpture {
   }
 
   Sculpture { hedge: grown, plan }
-}
-
-proof fn has_all_that_could_stand(grown: Hedge, plan: Plan, cube: Cube) {
-  require every other: Cube {
-    if grown.has(other) { fits(plan, other) }
-  }
-
-  require every other: Cube {
-    if fits(plan, other) and can_hold(grown, other) { grown.has(other) }
-  }
-
-  claim grown.has(cube) == could_stand(plan, cube)
-
-  if grown.has(cube) { hedge.nothing_floats(grown, cube) }
-  prove every way: Way {
-    if way.grounds(cube) and every step in way.steps { fits(plan, step) } { grown.has(cube) }
-  } by {
-    ways.started_within(way, step => grown.has(step))
-  }
 }
 
 pub spec fn supplies(hedge: Hedge, placement: Placement, square: Square) -> Bool {
@@ -93,6 +85,7 @@ pub fn missing_squares(hedge: Hedge, placement: Placement) -> List<Square> {
 
 pub fn Sculpture.missing_count(self) -> Int {
   claim result == @plan.placements.sum(placement => unsupplied_count(@hedge, placement))
+  claim result == fewest_missing(@plan)
 
   @plan.placements.sum(placement => missing_squares(@hedge, placement).size)
 }

@@ -1,6 +1,7 @@
 // Tries shifts and mirrorings, to find the layout that leaves the fewest squares missing.
 import parallel
-import ./cubes { Cube, Spot }
+import ./cubes { Spot }
+import ./flood { quick_missing_count }
 import ./plan { Drawings, Layout, Plan, is_plan_for }
 import ./sculpture { carve }
 
@@ -48,40 +49,6 @@ fn has_conflicts(plan: Plan, at_least: Int) -> Bool {
   }
 
   false
-}
-
-// Gives what `carve(plan).missing_count()` does, many times faster, since it builds no hedge.
-fn quick_missing_count(plan: Plan) -> Int {
-  block = plan.block
-  var is_reached = List.filled(block.volume(), false), tips = List<Cube>()
-  for y in 0..block.depth {
-    for x in 0..block.width {
-      reach_for(Cube { x, y, z: 0 }, plan, edit is_reached, edit tips)
-    }
-  }
-
-  while tips.pop() is some(tip) {
-    for cube in tip.neighbors() { reach_for(cube, plan, edit is_reached, edit tips) }
-  }
-
-  plan.placements.sum(placement => {
-    placement.silhouette.squares().count(square => {
-      spot = placement.spot_of(square)
-      for along in 0..block.length_along(placement.view) {
-        cube = placement.view.cube_at(spot, along)
-        if block.has(cube) and is_reached[block.index_of(cube)] { return false }
-      }
-
-      true
-    })
-  })
-}
-
-inline fn reach_for(cube: Cube, plan: Plan, edit is_reached: [Bool], edit tips: List<Cube>) {
-  if plan.block.has(cube) and not is_reached[plan.block.index_of(cube)] and plan.allows(cube) {
-    is_reached[plan.block.index_of(cube)] = true
-    tips.push(cube)
-  }
 }
 
 // Returns the layouts to try, with the smallest changes first.

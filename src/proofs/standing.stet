@@ -1,0 +1,62 @@
+// Lemmas about which cubes could stand.
+part of sculpture
+
+pub proof fn stands_on(plan: Plan, cube: Cube, support: Cube) {
+  require fits(plan, cube)
+    and (cube.z == 0 or (could_stand(plan, support) and touches(support, cube)))
+  claim could_stand(plan, cube)
+
+  if cube.z == 0 {
+    stands_by(plan, cube, Way { steps: [cube] })
+  } else {
+    prove every way: Way {
+      if way.grounds(support) and every step in way.steps { fits(plan, step) } {
+        could_stand(plan, cube)
+      }
+    } by {
+      stands_by(plan, cube, Way { steps: [cube] + way.steps })
+    }
+  }
+}
+
+proof fn stands_by(plan: Plan, cube: Cube, way: Way) {
+  require way.grounds(cube) and every step in way.steps { fits(plan, step) }
+  claim could_stand(plan, cube)
+}
+
+// A region has every cube that could stand, if it has those that fit on the ground or beside it.
+pub proof fn is_grown_into(plan: Plan, cube: Cube, is_within: fn(Cube) -> Bool) {
+  require could_stand(plan, cube)
+  require every foot: Cube {
+    if fits(plan, foot) and foot.z == 0 { is_within(foot) }
+  }
+
+  require every a: Cube {
+    every b: Cube {
+      if is_within(a) and touches(a, b) and fits(plan, b) { is_within(b) }
+    }
+  }
+
+  claim is_within(cube)
+
+  prove every way: Way {
+    if way.grounds(cube) and every step in way.steps { fits(plan, step) } { is_within(cube) }
+  } by {
+    ways.started_within(way, is_within)
+  }
+}
+
+proof fn has_all_that_could_stand(grown: Hedge, plan: Plan, cube: Cube) {
+  require every other: Cube {
+    if grown.has(other) { fits(plan, other) }
+  }
+
+  require every other: Cube {
+    if fits(plan, other) and can_hold(grown, other) { grown.has(other) }
+  }
+
+  claim grown.has(cube) == could_stand(plan, cube)
+
+  if grown.has(cube) { hedge.nothing_floats(grown, cube) }
+  if could_stand(plan, cube) { is_grown_into(plan, cube, other => grown.has(other)) }
+}
