@@ -3,7 +3,7 @@ import parallel
 import ./cubes { Spot }
 import ./flood { quick_missing_count }
 import ./plan { Drawings, Layout, Plan, is_plan_for }
-import ./sculpture { carve }
+import ./sculpture { carve, could_supply, fewest_missing, fewest_missing_from }
 
 // The farthest that a silhouette may be shifted. The number of layouts grows with its fourth power.
 pub type Reach = Int where 0 <= it <= 16
@@ -17,32 +17,72 @@ pub spec fn is_allowed(layout: Layout, reach: Int, may_mirror: Bool) -> Bool {
     and (may_mirror or not (layout.is_front_mirrored or layout.is_side_mirrored))
 }
 
+// Whether the layout buries no drawing whole, and only mirrors or slides if there's a top.
+spec fn is_worth_trying(layout: Layout, drawings: Drawings) -> Bool {
+  layout.front_sink < drawings.front.height()
+    and layout.side_sink < drawings.side.height()
+    and (drawings.top is not none
+      or layout == Layout { front_sink: layout.front_sink, side_sink: layout.side_sink })
+}
+
+// The missing squares count most, then the mirrorings, then the sinking, and then the top's shift.
+spec fn is_better(a: Plan, b: Plan) -> Bool {
+  (fewest_missing(a), size_of_change(a.layout)) < (fewest_missing(b), size_of_change(b.layout))
+}
+
+spec fn size_of_change(layout: Layout) -> (Int, Int, Int) {
+  mirrorings = [layout.is_front_mirrored, layout.is_side_mirrored].count_of(true)
+  (
+    mirrorings,
+    layout.front_sink + layout.side_sink,
+    layout.top_shift.across.abs() + layout.top_shift.up.abs(),
+  )
+}
+
 // Of the layouts that are equally good, this picks the one that changes the least.
 pub fn best_plan(drawings: Drawings, reach: Reach, may_mirror: Bool) -> Plan {
   claim is_plan_for(result, drawings) and is_allowed(result.layout, reach, may_mirror)
   claim carve(result).missing_count() <= carve(Plan(drawings)).missing_count()
+  claim every layout: Layout {
+    if is_allowed(layout, reach, may_mirror) and is_worth_trying(layout, drawings) {
+      not is_better(Plan(drawings, layout), result)
+    }
+  }
 
   as_drawn = Plan(drawings)
   to_beat = carve(as_drawn).missing_count()
   if to_beat == 0 { return as_drawn }
 
   candidates = layouts(drawings, reach, may_mirror)
-  scores = parallel.map(candidates, layout => {
-    plan = Plan(drawings, layout)
-
-    // A square in conflict is sure to be missing, which rules out most layouts quickly.
-    if has_conflicts(plan, at_least: to_beat) { to_beat } else { quick_missing_count(plan) }
-  })
-
+  scores = parallel.map(candidates, layout => score_of(drawings, layout, to_beat))
   winner = scores.find_min_by(score => score) else panic("there's always the layout as drawn")
   best = Plan(drawings, candidates[winner])
   if carve(best).missing_count() < to_beat { best } else { as_drawn }
 }
 
+// Returns the number of missing squares, or else `to_beat` if it's sure to be no fewer.
+fn score_of(drawings: Drawings, layout: Layout, to_beat: Int) -> Int {
+  claim min(result, to_beat) == min(fewest_missing(Plan(drawings, layout)), to_beat)
+
+  plan = Plan(drawings, layout)
+
+  // A square in conflict is sure to be missing, which rules out most layouts quickly.
+  if has_conflicts(plan, at_least: to_beat) { to_beat } else { quick_missing_count(plan) }
+}
+
 fn has_conflicts(plan: Plan, at_least: Int) -> Bool {
+  claim if result { fewest_missing(plan) >= at_least }
+
   var count = 0
-  for placement in plan.placements {
-    for square in placement.silhouette.squares() {
+  for views_done, placement in plan.placements {
+    invariant count <= plan.placements[..views_done].sum(done => fewest_missing_from(plan, done))
+
+    squares = placement.silhouette.squares()
+    for squares_done, square in squares {
+      invariant count
+        <= plan.placements[..views_done].sum(done => fewest_missing_from(plan, done))
+          + squares[..squares_done].count(done => not could_supply(plan, placement, done))
+
       if plan.has_conflict(placement, square) { count += 1 }
       if count >= at_least { return true }
     }
@@ -54,6 +94,15 @@ fn has_conflicts(plan: Plan, at_least: Int) -> Bool {
 // Returns the layouts to try, with the smallest changes first.
 fn layouts(drawings: Drawings, reach: Reach, may_mirror: Bool) -> List<Layout> {
   claim every layout in result { is_allowed(layout, reach, may_mirror) }
+  claim every layout: Layout {
+    if is_allowed(layout, reach, may_mirror) and is_worth_trying(layout, drawings) {
+      result.has(layout)
+    }
+  }
+
+  claim every j in 0..result.size {
+    every i in 0..j { size_of_change(result[i]) <= size_of_change(result[j]) }
+  }
 
   // The front and the side have only their rows in common, so only a top makes a mirroring matter.
   has_top = drawings.top is not none
@@ -62,10 +111,35 @@ fn layouts(drawings: Drawings, reach: Reach, may_mirror: Bool) -> List<Layout> {
 
   var all = List<Layout>()
   for front_sink in 0..min(reach + 1, drawings.front.height()) {
+    invariant has_all_before(all, drawings, reach, may_mirror, (front_sink, 0, 0, 0))
+
     for side_sink in 0..min(reach + 1, drawings.side.height()) {
-      for is_front_mirrored in mirrorings {
-        for is_side_mirrored in mirrorings {
-          for top_shift in shifts {
+      invariant has_all_before(all, drawings, reach, may_mirror, (front_sink, side_sink, 0, 0))
+
+      for i, is_front_mirrored in mirrorings {
+        invariant has_all_before(all, drawings, reach, may_mirror, (front_sink, side_sink, i, 0))
+
+        for j, is_side_mirrored in mirrorings {
+          invariant has_all_before(all, drawings, reach, may_mirror, (front_sink, side_sink, i, j))
+
+          for done, top_shift in shifts {
+            invariant has_all_before(
+              all,
+              drawings,
+              reach,
+              may_mirror,
+              (front_sink, side_sink, i, j),
+            )
+            invariant every shift in shifts[..done] {
+              all.has(Layout {
+                is_front_mirrored,
+                is_side_mirrored,
+                front_sink,
+                side_sink,
+                top_shift: shift,
+              })
+            }
+
             all.push(Layout {
               is_front_mirrored,
               is_side_mirrored,
@@ -83,12 +157,46 @@ fn layouts(drawings: Drawings, reach: Reach, may_mirror: Bool) -> List<Layout> {
   all
 }
 
+// Whether the list has each layout to try whose sinks and mirrorings come before these.
+spec fn has_all_before(
+  all: [Layout],
+  drawings: Drawings,
+  reach: Int,
+  may_mirror: Bool,
+  next: (Int, Int, Int, Int),
+) -> Bool {
+  every layout: Layout {
+    place = (
+      Int(layout.front_sink),
+      Int(layout.side_sink),
+      Int(layout.is_front_mirrored),
+      Int(layout.is_side_mirrored),
+    )
+    if is_allowed(layout, reach, may_mirror)
+        and is_worth_trying(layout, drawings)
+        and place < next {
+      all.has(layout)
+    }
+  }
+}
+
 fn shifts_within(reach: Reach) -> List<Spot> {
-  claim every shift in result { shift.across.abs() <= reach and shift.up.abs() <= reach }
+  claim every shift: Spot {
+    result.has(shift) == (shift.across.abs() <= reach and shift.up.abs() <= reach)
+  }
 
   var shifts = List<Spot>()
-  for across in -reach..=reach {
-    for up in -reach..=reach { shifts.push(Spot { across, up }) }
+  for across in -reach..reach + 1 {
+    for up in -reach..reach + 1 {
+      invariant every shift: Spot {
+        shifts.has(shift)
+          == (shift.across.abs() <= reach
+            and shift.up.abs() <= reach
+            and (shift.across, shift.up) < (across, up))
+      }
+
+      shifts.push(Spot { across, up })
+    }
   }
 
   shifts
@@ -96,6 +204,8 @@ fn shifts_within(reach: Reach) -> List<Spot> {
 
 // A visitor would notice a mirrored picture most, and a shifted top least.
 fn change_in(layout: Layout) -> (Int, Int, Int) {
+  claim result == size_of_change(layout)
+
   (
     Int(layout.is_front_mirrored) + Int(layout.is_side_mirrored),
     layout.front_sink + layout.side_sink,
