@@ -1,6 +1,6 @@
 // Finds the first cube that a ray meets.
 import shading { Vec3, vec3 }
-import ./cubes { Block, Cube }
+import ./cubes { Block, Cube, numbers_differ }
 
 pub data Ray { origin: Vec3, direction: Vec3 }
 
@@ -14,9 +14,24 @@ pub type Grid { block: Block, is_filled: List<Bool> }
 
 pub fn Grid.new(block: Block, cubes: [Cube]) -> Grid {
   require cubes.all(cube => block.has(cube))
+  claim every cube: Cube { result.has(cube) == cubes.has(cube) }
 
   var is_filled = List.filled(block.volume(), false)
-  for cube in cubes { is_filled[block.index_of(cube)] = true }
+  for done, cube in cubes {
+    invariant every other: Cube {
+      if block.has(other) {
+        (is_filled.get(block.number_of(other)) == true) == cubes[..done].has(other)
+      }
+    }
+
+    is_filled[block.index_of(cube)] = true
+    prove every other: Cube {
+      if block.has(other) and block.number_of(other) == block.number_of(cube) { other == cube }
+    } by {
+      numbers_differ(block, other, cube)
+    }
+  }
+
   Grid { block, is_filled }
 }
 

@@ -21,6 +21,8 @@ const low_sky = srgb(0xfdf3e4)
 pub type Scene { grid: Grid, hub: Vec3, radius: F32, thickness: F32, height: F32 }
 
 pub fn Scene.new(sculpture: Sculpture) -> Scene {
+  claim every cube: Cube { result.grid.has(cube) == sculpture.hedge.has(cube) }
+
   block = sculpture.plan.block
   cubes = sculpture.hedge.cubes()
   hub = vec3(F32(block.width) / 2, F32(block.depth) / 2, 0)
