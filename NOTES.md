@@ -8,6 +8,9 @@
   the ground, since a drawing may show two things side by side. Trimming never splits a piece.
 - **May a shift sink a silhouette into the ground?** It may, and the buried squares count as
   missing. Lifting one is never tried, since then no cube could touch the ground.
+- **Should the top itself be mirrored too?** It isn't. Mirroring the front or the side does the same,
+  except that a top that can't be centered exactly lands one square off. So at the very limit of
+  `--shift`, a mirrored top can supply more squares. One more square of `--shift` finds them.
 
 ## Rules that must always hold
 1. No cube shows outside any silhouette from its viewing direction.
@@ -16,14 +19,15 @@
 4. The reported missing squares are exactly those absent from the finished views.
 5. A square is only missing if no cube could supply it without breaking rule 1 or 2.
 6. Shifting and mirroring never leave more squares missing than the drawings as given.
+7. The moves in the report are the ones that were made, and `--shift` and `--no-mirror` allow them.
+8. Trimming splits no piece, and leaves `--thickness` cubes behind each square, or all that it had.
 
 ## Other rules
 - A drawing's blank margins are ignored, and drawings are never scaled. If the front and the side
   differ in height, the taller one loses its top rows, or its bottom ones if that costs less.
 - The report's rows and columns count from 1 in the drawing's file, whatever has been mirrored.
 - A drawing with no `#`, or with any character but `#`, `.` and a space, is refused.
-- The top starts out centered. Only the front and the side are mirrored, and only if there's a top,
-  since no other mirroring could supply more squares.
+- The top starts out centered. Only the front and the side are mirrored, and only if there's a top.
 - Among layouts with equally few missing squares, the fewest mirrorings win, then the least sinking,
   and then the shortest shift of the top.
 - The same drawings and options always give the same hedge and frames.

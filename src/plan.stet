@@ -60,7 +60,8 @@ pub fn Placement.covers(self, cube: Cube) -> Bool {
 // ground, and the top is centered.
 //
 // Other moves would add nothing. To slide the front or the side sideways is the same as to slide
-// the top the other way, and to mirror the top is the same as to mirror the front.
+// the top the other way, and to mirror the top is the same as to mirror the front, give or take the
+// one square by which centering rounds.
 pub data Layout {
   is_front_mirrored: Bool = false,
   is_side_mirrored: Bool = false,

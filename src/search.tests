@@ -38,6 +38,13 @@ test "a shift may use all of its reach" {
   expect best_plan(slid, reach - 1, true).layout == Layout {}
 }
 
+test "one more square of reach makes up for never mirroring the top" {
+  drawings = three("#../###", "##/##", ".#/##")
+  expect carve(best_plan(drawings, 0, true)).missing_count() == 2
+  expect carve(best_plan(three("#../###", "##/##", "#./##"), 0, true)).missing_count() == 1
+  expect carve(best_plan(drawings, 1, true)).missing_count() == 1
+}
+
 test "the quick count is the same as carving's" (
   front: Sketch,
   side: Sketch,
