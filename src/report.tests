@@ -32,6 +32,11 @@ test "if nothing can stand, every square is missing" {
   expect bare.count("  row ") == 7
 }
 
+test "the cubes and the pieces are counted" {
+  expect describe(carve(Plan(two("##.#", "#.#"))))
+    .starts_with("The hedge has 6 cubes, in 4 pieces.")
+}
+
 test "moves are described, and squares keep the positions that they have in the file" {
   layout = Layout { is_front_mirrored: true, front_sink: 1, top_shift: Spot { across: 1, up: -1 } }
   expect describe(carve(Plan(three("###/#..", "###", "#"), layout))) == """

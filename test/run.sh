@@ -11,4 +11,11 @@ code=0
 test "$code" = 2
 grep -q 'no such file or folder' errors
 
+if [ -c /dev/full ]; then
+  code=0
+  "$PROGRAM" ell ell > /dev/full 2> errors || code=$?
+  test "$code" = 3
+  grep -q '^hedge: ' errors
+fi
+
 "$PROGRAM" --help | grep -q usage
