@@ -72,10 +72,6 @@ fn flood(plan: Plan) -> List<Bool> {
     for x in 0..block.width {
       invariant is_sound(plan, is_reached, tips)
       invariant every cube: Cube {
-        if has_reached(plan, is_reached, cube) { tips.has(cube) }
-      }
-
-      invariant every cube: Cube {
         if fits(plan, cube) and cube.z == 0 and (cube.y, cube.x) < (y, x) {
           has_reached(plan, is_reached, cube)
         }
@@ -91,11 +87,6 @@ fn flood(plan: Plan) -> List<Bool> {
   }
 
   while tips.pop() is some(tip) {
-    invariant is_sound(plan, is_reached, tips)
-    invariant every cube: Cube {
-      if fits(plan, cube) and cube.z == 0 { has_reached(plan, is_reached, cube) }
-    }
-
     invariant every cube: Cube {
       if has_reached(plan, is_reached, cube) {
         tips.has(cube) or has_spread(plan, is_reached, cube)
@@ -138,8 +129,6 @@ inline fn spread(tip: Cube, plan: Plan, edit is_reached: [Bool], edit tips: List
 
   neighbors = tip.neighbors()
   for done, cube in neighbors {
-    invariant is_sound(plan, is_reached, tips)
-    invariant has_advanced(plan, old is_reached, old tips, is_reached, tips)
     invariant every other in neighbors[..done] {
       if fits(plan, other) { has_reached(plan, is_reached, other) }
     }
@@ -162,6 +151,8 @@ inline fn reach_for(cube: Cube, plan: Plan, edit is_reached: [Bool], edit tips: 
   if plan.block.has(cube) and not is_reached[plan.block.index_of(cube)] and plan.allows(cube) {
     is_reached[plan.block.index_of(cube)] = true
     tips.push(cube)
+
+    // That marks no other cube.
     prove every other: Cube {
       if plan.block.has(other) and plan.block.number_of(other) == plan.block.number_of(cube) {
         other == cube

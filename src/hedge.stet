@@ -108,6 +108,7 @@ pub fn Hedge.grow(room: Set<Cube>) -> Hedge {
 
   var ranks = Map<Cube, Size>()
   for root in room {
+    // Each piece is grown in full, so a cube that's still free is joined to no earlier root.
     invariant has_roots_apart(ranks, room.keys())
 
     if root.z == 0 and not ranks.has(root) {

@@ -25,6 +25,8 @@ pub fn Grid.new(block: Block, cubes: [Cube]) -> Grid {
     }
 
     is_filled[block.index_of(cube)] = true
+
+    // That fills no other cube.
     prove every other: Cube {
       if block.has(other) and block.number_of(other) == block.number_of(cube) { other == cube }
     } by {

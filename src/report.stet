@@ -135,7 +135,6 @@ fn reason(plan: Plan, placement: Placement, square: Square) -> Reason {
 
   spot = placement.spot_of(square)
   if placement.view != :top and spot.up < 0 { return :buried }
-  prove lines_up(placement, placement.view.cube_at(spot, 0), square)
   if plan.has_conflict(placement, square) { return :conflict }
   :floating
 }

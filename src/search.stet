@@ -111,35 +111,14 @@ fn layouts(drawings: Drawings, reach: Reach, may_mirror: Bool) -> List<Layout> {
 
   var all = List<Layout>()
   for front_sink in 0..min(reach + 1, drawings.front.height()) {
-    invariant has_all_before(all, drawings, reach, may_mirror, (front_sink, 0, 0, 0))
-
     for side_sink in 0..min(reach + 1, drawings.side.height()) {
-      invariant has_all_before(all, drawings, reach, may_mirror, (front_sink, side_sink, 0, 0))
-
       for i, is_front_mirrored in mirrorings {
         invariant has_all_before(all, drawings, reach, may_mirror, (front_sink, side_sink, i, 0))
 
         for j, is_side_mirrored in mirrorings {
           invariant has_all_before(all, drawings, reach, may_mirror, (front_sink, side_sink, i, j))
 
-          for done, top_shift in shifts {
-            invariant has_all_before(
-              all,
-              drawings,
-              reach,
-              may_mirror,
-              (front_sink, side_sink, i, j),
-            )
-            invariant every shift in shifts[..done] {
-              all.has(Layout {
-                is_front_mirrored,
-                is_side_mirrored,
-                front_sink,
-                side_sink,
-                top_shift: shift,
-              })
-            }
-
+          for top_shift in shifts {
             all.push(Layout {
               is_front_mirrored,
               is_side_mirrored,

@@ -10,8 +10,6 @@ proof fn roots_stay_apart(ranks: Map<Cube, Size>, room: [Cube], fewer: Map<Cube,
     every b: Cube {
       if are_joined(fewer.keys(), a, b) { are_joined(room, a, b) }
     }
-  } by {
-    ways.joined_among_more(fewer.keys(), room, a, b)
   }
 }
 
@@ -47,12 +45,17 @@ proof fn roots_tell_pieces(hedge: Hedge, a: Cube, b: Cube) {
   spec cubes = hedge.ranks.keys()
   spec a_root = root_of(hedge, a)
   spec b_root = root_of(hedge, b)
+
+  // Each of the two is joined to its own root.
   is_joined_to_root(hedge, a)
   is_joined_to_root(hedge, b)
+
   if a_root == b_root {
+    // Go down from a to the root, and back up to b.
     ways.joined_both_ways(cubes, b, b_root)
     ways.joined_through(cubes, a, a_root, b)
   } else if are_joined(cubes, a, b) {
+    // This would join two roots, which a hedge never does.
     ways.joined_both_ways(cubes, a, a_root)
     ways.joined_through(cubes, a, b, b_root)
     ways.joined_through(cubes, a_root, a, b_root)
@@ -159,7 +162,6 @@ proof fn new_root_is_in_old_piece(before: Hedge, after: Hedge, cube: Cube) {
   claim after.ranks.get(root_of(after, cube)) == 0
   claim root_of(before, root_of(after, cube)) == root_of(before, cube)
 
-  is_joined_to_root(after, cube)
   ways.joined_among_more(after.ranks.keys(), before.ranks.keys(), cube, root_of(after, cube))
   roots_tell_pieces(before, cube, root_of(after, cube))
 }
