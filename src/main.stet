@@ -80,7 +80,10 @@ fn run(options: Options) {
   }
 
   claim before report.describe(finished) {
-    search.is_allowed(finished.plan.layout, options.shift, not options.no_mirror)
+    last search.best_plan(_, reach, may_mirror) returned best
+      and (reach == options.shift and may_mirror != options.no_mirror)
+      and identical(finished.plan, best)
+      and search.is_allowed(finished.plan.layout, options.shift, not options.no_mirror)
   }
 
   claim before report.describe(finished) {
