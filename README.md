@@ -50,30 +50,58 @@ frames. Drawings four times as wide and high take about 12 seconds.
 
 ## What's proved
 
-For any silhouettes, once they've been read:
+These hold for any drawings and options, in every run that finishes.
 
+**The finished hedge**
 - No cube shows outside any silhouette from its viewing direction, wherever that has been shifted or
   mirrored to.
 - No cube floats. Each has a way to the ground through cubes that meet face to face.
-- Before trimming, the hedge has every cube that fits the silhouettes and that stands on the ground
-  or touches the hedge.
-- Trimming never removes the last cube supplying a square, and adds no cube.
-- The squares that are found to be missing are exactly those that no cube supplies. Writing them
-  into the report is only tested.
-- The chosen layout has no more squares missing than the drawings as given. The search compares the
-  two as its last step, and keeps the drawings as given unless it has done better.
+- A square is missing only if no cube could supply it in the chosen layout. Every way from such a
+  cube to the ground, however long, would show outside a silhouette.
+- Trimming adds no cube, never removes the last cube supplying a square, and leaves `--thickness`
+  cubes behind each square, or all that it had. What's left of each piece is still joined. That it
+  removes anything at all is only tested.
 
-The claims share a few small definitions with the code: whether a drawing has a square, whether the
-hedge or its block has a cube, and where a cube appears in a view. Those are only tested.
+**The layout**
+- Each drawing is carved in its own view, with the layout's moves and no others, and those keep
+  within `--shift` and `--no-mirror`.
+- The finished hedge has no more squares missing than the drawings as given would.
+- No layout within those options leaves fewer squares missing, and ties are broken as NOTES.md says.
+  This leaves out layouts that bury a whole drawing, or that mirror one when there's no top. That
+  those can't do better is only tested. The top itself is never mirrored.
+
+**The report**
+- The squares that are found to be missing are exactly those that no cube supplies, each once.
+- The reason that's found for each is true, the moves that are found for a drawing are the ones that
+  were made, and the count of pieces is right.
+- These proofs stop at the values. Putting them into words and lines is only tested.
+
+**The command**
+- A text is accepted as a drawing just if it has a `#`, and only `#`, `.` and spaces in its lines.
+  Its squares are then exactly its `#`s, and its blank margins don't count.
+- The hedge that's reported comes from the named files in their order, and from `--shift`,
+  `--no-mirror` and `--thickness`. The report that's printed is the one that's saved, and the scene
+  that's built for the frames has exactly that hedge's cubes.
+- A run removes a file only after it has locked the output folder, and only if the file is in it and
+  has the name of a frame or the report. Telling those names from others is only tested.
+
+The claims share a few small definitions with the code: whether a hedge, a block or a scene has a
+cube, where a cube appears in a view, and a drawing's width and height. Those are only tested. The
+proofs rely on Stet's library, and on parallel work giving a plain loop's result.
 
 ## What's only tested
 
-- The search finds the fewest missing squares of any layout within `--shift`. It's compared with a
-  slow model on small drawings.
-- Trimming splits no piece, keeps the thickness, and leaves no single cube that could still go. It
-  doesn't look for the smallest possible hedge.
+- The report's text. A test reads the moves from the printed report, makes them in a slow model that
+  shares no code with the program, and expects the same counts, marked drawings, squares and reasons.
+- Trimming leaves no single cube that could still go. It doesn't look for the smallest possible
+  hedge.
 - The frames show the hedge truly. A script reads the saved reveals back, and checks that their
   green squares are those of the drawings, less those in the report.
-- Reading drawings and options, the camera's path, the output folder, and how main joins the steps.
+- A drawing is never replaced by the output, and runs into one folder don't mix their frames. After a
+  kill, a power cut or a failing disk, a folder that has a report has just that run's frames.
+- Reading files and options, the error messages, the exit codes and the camera's path.
 
-Indexes and arithmetic that aren't proved safe are checked at run time.
+## What's checked at run time
+
+Indexes and arithmetic that aren't proved safe are checked as the program runs. Nothing proves that
+a run finishes, or that it has enough memory.
