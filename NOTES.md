@@ -8,9 +8,9 @@
   the ground, since a drawing may show two things side by side. Trimming never splits a piece.
 - **May a shift sink a silhouette into the ground?** It may, and the buried squares count as
   missing. Lifting one is never tried, since then no cube could touch the ground.
-- **Should the top itself be mirrored too?** It isn't. Mirroring the front or the side does the same,
-  except that a top that can't be centered exactly lands one square off. So at the very limit of
-  `--shift`, a mirrored top can supply more squares. One more square of `--shift` finds them.
+- **Should the top itself be mirrored too?** It isn't. Mirroring the front or the side does the
+  same, except that a top that can't be centered exactly lands one square off. So at the very limit
+  of `--shift`, a mirrored top can supply more squares. One more square of `--shift` finds them.
 
 ## Rules that must always hold
 1. No cube shows outside any silhouette from its viewing direction.
@@ -32,6 +32,6 @@
   and then the shortest shift of the top.
 - The same drawings and options always give the same hedge and frames.
 - If no cube can stand, the turntable is empty and every square is reported.
-- A run removes only report.txt and files named frame-NNNN.ppm, and refuses to start saving if one of
-  those is a drawing. Runs into the same folder take turns. The report is saved last, so even
+- A run removes only report.txt and files named frame-NNNN.ppm, and refuses to start saving if one
+  of those is a drawing. Runs into the same folder take turns. The report is saved last, so even
   after a power cut, a folder that has a report has all of that run's frames and no others.

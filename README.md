@@ -92,13 +92,14 @@ proofs rely on Stet's library, and on parallel work giving a plain loop's result
 ## What's only tested
 
 - The report's text. A test reads the moves from the printed report, makes them in a slow model that
-  shares no code with the program, and expects the same counts, marked drawings, squares and reasons.
+  shares no code with the program, and expects the same counts, marked drawings, squares and
+  reasons.
 - Trimming leaves no single cube that could still go. It doesn't look for the smallest possible
   hedge.
 - The frames show the hedge truly. A script reads the saved reveals back, and checks that their
   green squares are those of the drawings, less those in the report.
-- A drawing is never replaced by the output, and runs into one folder don't mix their frames. After a
-  kill, a power cut or a failing disk, a folder that has a report has just that run's frames.
+- A drawing is never replaced by the output, and runs into one folder don't mix their frames. After
+  a kill, a power cut or a failing disk, a folder that has a report has just that run's frames.
 - Reading files and options, the error messages, the exit codes and the camera's path.
 
 ## What's checked at run time
