@@ -1,4 +1,5 @@
 // These tests run the real main on a simulated machine.
+import io
 import server/scenarios {
   CommandResult, check_concurrent, read_file, read_file_bytes, run_command, start_command,
   write_file,
@@ -178,6 +179,20 @@ test "however a run is cut short, a folder that has a report has just that run's
 
     expect run_command("ell tee --out a {tiny}").exit_code == 0
     expect saved_in("a") == saved_in("whole")
+  })
+}
+
+fn names_in(folder: Path) -> List<Text> {
+  scenarios.main_host().run_function(() => io.list_names(folder) catch e { panic("{e}") })
+}
+
+test "the next run leaves no trace of one that was cut short" with scenarios {
+  tiny = "--out a --size 16 --turn 1 --pause 1"
+  with_drawings(() => {
+    _ = simulate(() => run_command("tee ell tee {tiny}"))
+    expect run_command("ell tee {tiny}").exit_code == 0
+    expect names_in("a")
+      == ["frame-0000.ppm", "frame-0001.ppm", "frame-0002.ppm", "frame-0003.ppm", "report.txt"]
   })
 }
 
