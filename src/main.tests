@@ -159,31 +159,33 @@ test "a drawing is never replaced by the output" with scenarios {
   })
 }
 
-fn saved_in(folder: Str) -> List<List<u8>?> {
-  List.filled_by(7, number => read_file_bytes("{folder}/frame-{number.zero_pad(4)}.ppm"))
-    + [read_file_bytes("{folder}/report.txt")]
+fn names_in(folder: Path) -> List<Text> {
+  scenarios.main_host().run_function(() => io.list_names(folder) catch e { panic("{e}") })
 }
 
-test "however a run is cut short, a folder that has a report has just that run's frames"
+// Returns every file in the folder, even a hidden one.
+fn saved_in(folder: Str) -> List<(Text, List<u8>?)> {
+  names_in("./{folder}").map(name => (name, read_file_bytes("{folder}/{name}")))
+}
+
+test "however a run is cut short, a folder that has a report has just that run's files"
     with scenarios {
   tiny = "--size 16 --turn 1 --pause 1"
+  (cut_short, other) = each(("ell tee", "tee ell tee"), ("tee ell tee", "ell tee"))
   with_drawings(() => {
-    expect run_command("ell tee --out whole {tiny}").exit_code == 0
-    expect run_command("tee ell tee --out a {tiny}").exit_code == 0
+    expect run_command("{cut_short} --out whole {tiny}").exit_code == 0
+    expect run_command("{other} --out a {tiny}").exit_code == 0
     earlier = saved_in("a")
-    outcome = simulate(() => run_command("ell tee --out a {tiny}"))
+    outcome = simulate(() => run_command("{cut_short} --out a {tiny}"))
     if outcome.exit_code == 0 { expect read_file("a/report.txt") == outcome.stdout }
     if read_file("a/report.txt") is not none {
       expect saved_in("a") == earlier or saved_in("a") == saved_in("whole")
     }
 
+    // The next run is the shorter one, so it can't just write over what was left.
     expect run_command("ell tee --out a {tiny}").exit_code == 0
-    expect saved_in("a") == saved_in("whole")
+    expect saved_in("a") == if cut_short == "ell tee" { saved_in("whole") } else { earlier }
   })
-}
-
-fn names_in(folder: Path) -> List<Text> {
-  scenarios.main_host().run_function(() => io.list_names(folder) catch e { panic("{e}") })
 }
 
 test "the next run leaves no trace of one that was cut short" with scenarios {
