@@ -34,4 +34,5 @@
 - If no cube can stand, the turntable is empty and every square is reported.
 - A run removes only report.txt and files named frame-NNNN.ppm, and refuses to start saving if one
   of those is a drawing. Runs into the same folder take turns. The report is saved last, so even
-  after a power cut, a folder that has a report has all of that run's frames and no others.
+  after a power cut, a folder that has a report has all of that run's frames and no others. In a
+  folder without a report, a frame may be incomplete. The next run clears away all that was left.

@@ -33,6 +33,8 @@ pub fn save(folder: Path, scene: Scene, stills: [Still], side: Side, report: Str
     io.make_folders,
     io.lock,
     io.remove,
+    io.create_new,
+    io.File.add,
     io.save,
     io.sync,
     io.sync_all,
@@ -50,7 +52,9 @@ pub fn save(folder: Path, scene: Scene, stills: [Still], side: Side, report: Str
     picture = scene.picture(still.pose, side)
     for _ in 0..still.frames {
       frame = path_in(folder, "frame-{frames.size.zero_pad(4)}.ppm")
-      io.save(frame, picture, durable: false)
+
+      // A killed `io.save` would leave a hidden file, which the next run wouldn't know to remove.
+      io.create_new(frame, replacing: none).add(picture)
       frames.push(frame)
     }
   }
