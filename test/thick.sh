@@ -1,0 +1,10 @@
+#!/bin/sh
+# A large, full hedge is trimmed in good time. It takes about a second, and gets ten of CPU time.
+set -e
+
+row=$(printf '##.%.0s' $(seq 21))
+for _ in $(seq 64); do echo "$row#"; done > posts
+
+ulimit -t 10
+"$PROGRAM" posts posts --thickness 16 > printed
+test "$(grep -c ': 0 of 2,752 squares missing' printed)" = 2
