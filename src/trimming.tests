@@ -1,3 +1,4 @@
+import sim
 import ./model { Sketch }
 import ./samples { drawings_of, places_of, texts_of }
 
@@ -52,4 +53,40 @@ test "so it does in a larger hedge, which is full of holes and loops" {
   })
 
   check_trimming(texts, 1)
+}
+
+type Pattern = solid | posts | lattice | speckled
+
+fn Pattern.drawing(self, size: Int, edit rng: random.Rng) -> Text {
+  var text = ""
+  for row in 0..size {
+    for column in 0..size {
+      is_filled = match self {
+        :solid => true
+        :posts => column % 3 < 2
+        :lattice => column % 3 < 2 or row % 3 < 2
+        :speckled => rng.below(4) > 0
+      }
+
+      text += if is_filled { "#" } else { "." }
+    }
+
+    text += "\n"
+  }
+
+  text
+}
+
+// A search of the hedge allocates for each cube that it visits. So the bytes stand for the work,
+// and unlike the time, they don't depend on the machine's speed.
+fn bytes_per_cube(pattern: Pattern, views: Int, thickness: Thickness) -> Int {
+  var rng = random.new(1)
+  plan = Plan(drawings_of(List.filled_by(views, _ => pattern.drawing(32, edit rng))))
+  var hedge = Hedge.grow(plan.allowed_cubes())
+  cubes = hedge.size()
+  sim.bytes_allocated(() => trim(edit hedge, plan, thickness)) / cubes
+}
+
+test "trimming does little work for each cube, whatever the shape and the thickness" {
+  expect bytes_per_cube(each(Pattern.all), each(2, 3), each(1, 4, 8)) < 12_000
 }
