@@ -224,7 +224,7 @@ pub fn Hedge.cut_if_loose(edit self, cube: Cube) -> Bool {
 
   if not @has(cube) { return false }
   for neighbor in cube.neighbors() {
-    if @has(neighbor) and not @is_held_without(neighbor, cube) { return false }
+    if @has(neighbor) and not @is_held_without(neighbor, lost => lost == cube) { return false }
   }
 
   @ranks.swap_remove(cube)
@@ -234,37 +234,137 @@ pub fn Hedge.cut_if_loose(edit self, cube: Cube) -> Bool {
   true
 }
 
-fn Hedge.is_held_without(self, cube: Cube, lost: Cube) -> Bool {
+fn Hedge.is_held_without(self, cube: Cube, is_lost: fn(Cube) -> Bool) -> Bool {
   require @has(cube)
 
   rank = @ranks[cube]
   rank == 0
     or cube.neighbors()
-      .any(other => other != lost and @ranks.get(other) is some(lower) and lower < rank)
+      .any(other => not is_lost(other) and @ranks.get(other) is some(lower) and lower < rank)
 }
 
-// Removes the cube unless that would leave another floating or split a piece in two. If it can go,
-// the whole hedge is grown again, for its new ranks.
+// Removes the cube unless that would leave another floating or split a piece in two. Only the
+// branch that it held up is grown again, for its new ranks.
 pub fn Hedge.cut_if_rest_stands(edit self, cube: Cube) -> Bool {
   claim differs_by_cut(old self, self, cube, result) and splits_no_piece(old self, self)
 
   rank = @ranks.get(cube) else return false
   if rank > 0 and cube.neighbors().any(neighbor => @hangs_from(neighbor, cube)) { return false }
 
-  var rest = Set.of(@cubes())
-  rest.swap_remove(cube)
-  regrown = Hedge.grow(rest)
-  if not rest.all(other => regrown.has(other)) or regrown.piece_count() > @piece_count() {
-    return false
-  }
+  branch = @branch_of(cube)
+  regrown = @regrow(branch, cube)
+  if not branch.all(other => other == cube or regrown.has(other)) { return false }
 
-  proof a_split_adds_a_root(self, regrown, cube)
-  self = regrown
+  @ranks.swap_remove(cube)
+  for other, new_rank in regrown { @ranks[other] = new_rank }
+  proof regrowth_stands(old self, cube, branch, regrown, @ranks)
+  proof regrowth_adds_no_root(old self, cube, branch, regrown, self)
+  proof a_split_adds_a_root(old self, self, cube)
   true
 }
 
+// Whether the branch is a part of the stem's piece, and the rest of the hedge stands without it.
+spec fn is_branch(hedge: Hedge, stem: Cube, branch: Set<Cube>) -> Bool {
+  branch.has(stem)
+    and (every cube in branch {
+      hedge.has(cube) and root_of(hedge, cube) == root_of(hedge, stem)
+    })
+    and every cube, rank in hedge.ranks {
+      branch.has(cube) or rank == 0 or any other, lower in hedge.ranks {
+        touches(cube, other) and lower < rank and not branch.has(other)
+      }
+    }
+}
+
+// Returns the stem, and each cube whose ranks only lead down through it.
+fn Hedge.branch_of(self, stem: Cube) -> Set<Cube> {
+  proved require @has(stem)
+  claim is_branch(self, stem, result)
+
+  var branch = Set.of([stem]), tips: List<Cube> = [stem]
+  while tips.pop() is some(tip) {
+    invariant branch.has(stem) and every cube in tips { branch.has(cube) }
+    invariant every cube in branch { @has(cube) and root_of(self, cube) == root_of(self, stem) }
+    invariant every cube, rank in @ranks {
+      branch.has(cube) or rank == 0 or any other, lower in @ranks {
+        touches(cube, other) and lower < rank and (not branch.has(other) or tips.has(other))
+      }
+    }
+
+    neighbors = tip.neighbors()
+    for done, neighbor in neighbors {
+      invariant branch.has(stem) and branch.has(tip) and every cube in tips { branch.has(cube) }
+      invariant every cube in branch { @has(cube) and root_of(self, cube) == root_of(self, stem) }
+      invariant every cube, rank in @ranks {
+        branch.has(cube) or rank == 0 or neighbors[done..].has(cube) or any other, lower in @ranks {
+          touches(cube, other) and lower < rank and (not branch.has(other) or tips.has(other))
+        }
+      }
+
+      if @has(neighbor)
+          and not branch.has(neighbor)
+          and not @is_held_without(neighbor, lost => branch.has(lost)) {
+        proof neighbors_share_a_root(self, tip, neighbor)
+        branch.add(neighbor)
+        tips.push(neighbor)
+      }
+    }
+  }
+
+  branch
+}
+
+// A cube's rank once the branch has been replaced by what has regrown of it.
+fn Hedge.new_rank(self, branch: Set<Cube>, regrown: Map<Cube, Size>, cube: Cube) -> Size? {
+  if branch.has(cube) { regrown.get(cube) } else { @ranks.get(cube) }
+}
+
+// Whether each regrown cube is held without the stem. A root that's cut may have one successor.
+spec fn is_regrowth(hedge: Hedge, stem: Cube, branch: Set<Cube>, regrown: Map<Cube, Size>) -> Bool {
+  every cube, rank in regrown {
+    branch.has(cube)
+      and cube != stem
+      and if rank == 0 {
+        cube.z == 0
+          and hedge.ranks.get(stem) == 0
+          and every other, its_rank in regrown { its_rank > 0 or other == cube }
+      } else {
+        any other: Cube {
+          touches(cube, other)
+            and hedge.new_rank(branch, regrown, other) is some(lower)
+            and lower < rank
+        }
+      }
+  }
+}
+
+// Returns new ranks for as much of the branch as stays in its piece without the stem.
+fn Hedge.regrow(self, branch: Set<Cube>, stem: Cube) -> Map<Cube, Size> {
+  proved require @has(stem)
+  claim is_regrowth(self, stem, branch, result)
+
+  var regrown = Map<Cube, Size>(), queue = branch.keys(), done = 0
+  if @ranks[stem] == 0 and queue.first_where(cube => cube != stem and cube.z == 0) is some(root) {
+    regrown[root] = 0
+  }
+
+  while done < queue.size {
+    invariant is_regrowth(self, stem, branch, regrown)
+
+    cube = queue[done]
+    done += 1
+    if cube == stem or not branch.has(cube) or regrown.has(cube) { continue }
+    neighbors = cube.neighbors()
+    lowest = neighbors.filter_map(other => @new_rank(branch, regrown, other)).min() else continue
+    regrown[cube] = lowest + 1
+    queue.extend(neighbors)
+  }
+
+  regrown
+}
+
 // Whether the only way from `start` to its root leads through `stem`. Most such twigs are short, so
-// this spares most cubes the cost of growing the hedge again.
+// this spares most cubes the cost of growing their branch again.
 fn Hedge.hangs_from(self, start: Cube, stem: Cube) -> Bool {
   require @has(stem)
 

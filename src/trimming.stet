@@ -55,10 +55,16 @@ pub fn trim(edit hedge: Hedge, plan: Plan, thickness: Thickness) {
 
   // Quick cuts do nearly all of the work, which leaves a small hedge for the thorough ones.
   for is_thorough in [false, true] {
-    loop {
-      size = hedge.size()
-      for cube in order { cut_if_spare(edit hedge, cube, plan, thickness, is_thorough) }
-      if hedge.size() == size { break }
+    // A cube that has to stay needn't be tried again until one of its neighbors has gone.
+    var untried = Set.of(hedge.cubes())
+    while not untried.is_empty() {
+      for cube in order {
+        if not untried.swap_remove(cube) { continue }
+        cut_if_spare(edit hedge, cube, plan, thickness, is_thorough)
+        if not hedge.has(cube) {
+          untried.extend(cube.neighbors().filter(other => hedge.has(other)))
+        }
+      }
     }
   }
 }

@@ -62,6 +62,79 @@ proof fn roots_tell_pieces(hedge: Hedge, a: Cube, b: Cube) {
   }
 }
 
+proof fn neighbors_share_a_root(hedge: Hedge, a: Cube, b: Cube) {
+  require hedge.has(a) and hedge.has(b) and touches(a, b)
+  claim root_of(hedge, a) == root_of(hedge, b)
+
+  ways.touching_joins(hedge.ranks.keys(), a, b)
+  roots_tell_pieces(hedge, a, b)
+}
+
+proof fn regrowth_stands(
+  before: Hedge,
+  stem: Cube,
+  branch: Set<Cube>,
+  regrown: Map<Cube, Size>,
+  ranks: Map<Cube, Size>,
+) {
+  require is_branch(before, stem, branch) and is_regrowth(before, stem, branch, regrown)
+  require every cube: Cube { ranks.get(cube) == before.new_rank(branch, regrown, cube) }
+  claim every cube, rank in ranks { is_held(ranks, cube, rank) }
+  claim has_roots_apart(ranks, ranks.keys())
+
+  prove every cube, rank in ranks { is_held(ranks, cube, rank) } by {
+    prove before.new_rank(branch, regrown, cube) == rank
+    if branch.has(cube) {
+      prove regrown.get(cube) == rank
+      prove rank == 0 or any other: Cube {
+        touches(cube, other) and ranks.get(other) is some(lower) and lower < rank
+      }
+    } else {
+      prove before.ranks.get(cube) == rank
+      prove every other, lower in before.ranks { branch.has(other) or ranks.get(other) == lower }
+      prove rank == 0 or any other: Cube {
+        touches(cube, other) and ranks.get(other) is some(lower) and lower < rank
+      }
+    }
+  }
+
+  prove every cube in ranks.keys() { before.ranks.keys().has(cube) } by {
+    prove ranks.get(cube) == before.new_rank(branch, regrown, cube)
+  }
+
+  prove every a: Cube {
+    every b: Cube {
+      if ranks.get(a) == 0 and ranks.get(b) == 0 and are_joined(ranks.keys(), a, b) { a == b }
+    }
+  } by {
+    if are_joined(ranks.keys(), a, b) {
+      ways.joined_among_more(ranks.keys(), before.ranks.keys(), a, b)
+      roots_tell_pieces(before, a, b)
+    }
+  }
+}
+
+proof fn regrowth_adds_no_root(
+  before: Hedge,
+  stem: Cube,
+  branch: Set<Cube>,
+  regrown: Map<Cube, Size>,
+  after: Hedge,
+) {
+  require is_branch(before, stem, branch) and is_regrowth(before, stem, branch, regrown)
+  require every cube: Cube {
+    after.ranks.get(cube) == before.new_rank(branch, regrown, cube)
+  }
+
+  claim roots_of(after).size <= roots_of(before).size
+
+  prove every root in roots_of(after) {
+    before.has(root) and root_of(before, root) == if branch.has(root) { stem } else { root }
+  }
+
+  pigeonhole(roots_of(after), root => root_of(before, root), roots_of(before))
+}
+
 // A cut that leaves no more roots than there were splits no piece.
 proof fn a_split_adds_a_root(before: Hedge, after: Hedge, cut: Cube) {
   require before.has(cut) and differs_by_cut(before, after, cut, true)
