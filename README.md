@@ -83,7 +83,10 @@ These hold for any drawings and options, in every run that finishes.
   `--no-mirror` and `--thickness`. The report that's printed is the one that's saved, and the scene
   that's built for the frames has exactly that hedge's cubes.
 - A run removes a file only after it has locked the output folder, and only if the file is in it and
-  has the name of a frame or the report. Telling those names from others is only tested.
+  has the name of a frame or the report. It writes only after that too, and over no file but the
+  report. Telling those names from others, and holding the lock to the end, are only tested.
+- With `--out`, a run that succeeds has saved its whole report in that folder. It first checks, for
+  each drawing, that the output won't replace it. That check's answer is only tested.
 
 The claims share a few small definitions with the code: whether a hedge, a block or a scene has a
 cube, where a cube appears in a view, and a drawing's width and height. Those are only tested. The

@@ -47,12 +47,22 @@ fn read_silhouette(file: cli.File) -> Silhouette {
   silhouette.parse(drawing) catch e { fail Failure.bad_input("{file.text()}: {e.message()}") }
 }
 
-fn save(folder: Path, finished: Sculpture, summary: Str, options: Options) {
-  for file in [some(options.front), some(options.side), options.top] {
-    if file is some(drawing) and output.would_replace(folder, drawing.path()) {
-      fail Failure.bad_input("{drawing.text()}: the output would replace this drawing")
-    }
+fn protect(drawing: cli.File, folder: Path) {
+  claim if succeeds { is_out_of_reach(drawing, folder) }
+
+  if output.would_replace(folder, drawing.path()) {
+    fail Failure.bad_input("{drawing.text()}: the output would replace this drawing")
   }
+}
+
+spec fn is_out_of_reach(drawing: cli.File, folder: Path) -> Bool {
+  output.would_replace(folder, drawing.path()) returned false
+}
+
+fn save(folder: Path, finished: Sculpture, summary: Str, options: Options) {
+  protect(options.front, folder)
+  protect(options.side, folder)
+  if options.top is some(top) { protect(top, folder) }
 
   stills = turntable.stills(options.top is not none, options.turn, options.pause)
   output.save(folder, render.Scene(finished), stills, options.size, summary)
@@ -106,6 +116,17 @@ fn run(options: Options) {
 
   claim before output.save(_, _, _, _, saved) {
     last report.describe(_) returned summary and saved == summary
+  }
+
+  // Nothing is saved until each drawing has been found to be safe from it.
+  claim before output.save(folder, _, _, _, _) {
+    is_out_of_reach(options.front, folder)
+      and is_out_of_reach(options.side, folder)
+      and (options.top is not some(top) or is_out_of_reach(top, folder))
+  }
+
+  claim if succeeds and options.out is some(folder) {
+    output.save(folder: folder.path()) returned _
   }
 
   claim if succeeds {

@@ -14,6 +14,13 @@ fn is_output(name: Str) -> Bool {
 
 fn path_in(folder: Path, name: Str) -> Path { "{folder}/{name}" }
 
+// The slash has `io.lock` lock the folder itself, and never make a file.
+fn lock_path(folder: Path) -> Path { "{folder}/" }
+
+spec fn has_locked(folder: Path) -> Bool {
+  any io.lock(locked, _, is_shared) returned _ { locked == lock_path(folder) and not is_shared }
+}
+
 // Whether saving in the folder would replace or remove this file.
 pub fn would_replace(folder: Path, file: Path) -> Bool {
   names = io.list_names(folder) catch io.Error { reason: :missing, .. } { return false }
@@ -25,8 +32,16 @@ pub fn would_replace(folder: Path, file: Path) -> Bool {
 pub fn save(folder: Path, scene: Scene, stills: [Still], side: Side, report: Str) {
   // It removes nothing but a run's files, and only once it's this run's turn.
   claim before io.remove(removed, _) {
-    io.lock returned _ and any name: Text { is_output(name) and removed == path_in(folder, name) }
+    has_locked(folder) and any name: Text { is_output(name) and removed == path_in(folder, name) }
   }
+
+  // Nor can it write over another file, since frames are only written to new ones.
+  claim before io.create_new(_, _) { has_locked(folder) }
+  claim before io.save(path, saved, _) {
+    has_locked(folder) and path == path_in(folder, report_name) and saved == report.bytes
+  }
+
+  claim if succeeds { io.save returned _ }
 
   claim never uses files except [
     files.read,
@@ -41,7 +56,7 @@ pub fn save(folder: Path, scene: Scene, stills: [Still], side: Side, report: Str
   ]
 
   io.make_folders(folder)
-  _lock = io.lock("{folder}/")
+  _lock = io.lock(lock_path(folder))
   io.remove(path_in(folder, report_name))
   for name in io.list_names(folder) {
     if is_output(name) { io.remove(path_in(folder, name), durable: false) }
