@@ -9,7 +9,7 @@ import ./render
 import ./report
 import ./sculpture { Sculpture }
 import ./search
-import ./silhouette { Silhouette }
+import ./silhouette { Silhouette, is_drawn_in }
 import ./trimming
 import ./turntable { FrameCount }
 
@@ -43,6 +43,10 @@ Options is cli.Cli {
 type Failure = bad_input(Text) | write_failed(Text)
 
 fn read_silhouette(file: cli.File) -> Silhouette {
+  claim if succeeds {
+    any io.read_text(path, _) returned text { path == file.path() and is_drawn_in(result, text) }
+  }
+
   drawing = io.read_text(file.path()) catch e { fail Failure.bad_input(e.unquoted()) }
   silhouette.parse(drawing) catch e { fail Failure.bad_input("{file.text()}: {e.message()}") }
 }
@@ -98,6 +102,8 @@ fn run(options: Options) {
 
   claim before report.describe(finished) {
     last sculpture.carve(_) returned carved
+      and carved.plan == finished.plan
+      and trimming.is_trim_of(carved.hedge, finished.hedge, finished.plan)
       and trimming.keeps_thickness(carved.hedge, finished.hedge, finished.plan, options.thickness)
       and splits_no_piece(carved.hedge, finished.hedge)
   }
@@ -114,8 +120,9 @@ fn run(options: Options) {
     last report.describe(finished) returned _ and identical(filmed, finished)
   }
 
-  claim before output.save(_, _, _, _, saved) {
-    last report.describe(_) returned summary and saved == summary
+  claim before output.save(_, filmed, _, _, saved) {
+    (last render.Scene.new(_) returned scene and identical(filmed, scene))
+      and (last report.describe(_) returned summary and saved == summary)
   }
 
   // Nothing is saved until each drawing has been found to be safe from it.

@@ -5,7 +5,7 @@ import ./cubes { Cube, touches }
 import ./hedge { Hedge, can_hold, splits_no_piece }
 import ./plan { Placement, Plan, fits, lines_up }
 import ./silhouette { Square, is_in_reading_order }
-import ./trimming { Thickness, keeps_thickness }
+import ./trimming { Thickness, is_trim_of, keeps_thickness }
 import ./ways { Way }
 
 pub type Sculpture { pub readonly plan: Plan, pub readonly hedge: Hedge }
@@ -101,6 +101,7 @@ pub fn Sculpture.trim(edit self, thickness: Thickness) {
   }
 
   claim @missing_count() == (old self).missing_count()
+  claim is_trim_of(old @hedge, @hedge, @plan)
   claim keeps_thickness(old @hedge, @hedge, @plan, thickness)
   claim splits_no_piece(old @hedge, @hedge)
 

@@ -33,6 +33,12 @@ spec fn is_marked(rows: [Str], square: Square) -> Bool {
   rows.get(square.row - 1) is some(row) and row.bytes.get(square.column - 1) == '#'
 }
 
+// Whether the silhouette's squares are exactly the drawing's #s.
+pub spec fn is_drawn_in(silhouette: Silhouette, drawing: Str) -> Bool {
+  rows = drawing.trim_prefix("\u{feff}").lines()
+  every square: Square { silhouette.has(square) == is_marked(rows, square) }
+}
+
 // Whether a filled square lies on each of the four edges.
 spec fn has_no_margin(silhouette: Silhouette) -> Bool {
   uses_row(silhouette, silhouette.top)
@@ -52,10 +58,7 @@ spec fn uses_column(silhouette: Silhouette, column: Int) -> Bool {
 // Lines may differ in length. What's past the end of a line is empty.
 pub fn parse(drawing: Str) -> Silhouette {
   spec rows = drawing.trim_prefix("\u{feff}").lines()
-  claim if succeeds {
-    every square: Square { result.has(square) == is_marked(rows, square) }
-  }
-
+  claim if succeeds { is_drawn_in(result, drawing) }
   claim if succeeds { has_no_margin(result) }
   claim succeeds == is_drawing(rows)
 
