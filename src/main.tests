@@ -87,16 +87,7 @@ fn moves_in(section: Str) -> Moves {
   moves
 }
 
-type SmallReach = Int where 0 <= it <= 2
-
-test "whoever makes the report's moves by hand finds just the squares that it lists" (
-  front: Sketch,
-  side: Sketch,
-  top: Sketch?,
-  reach: SmallReach,
-  may_mirror: Bool,
-) with scenarios {
-  texts = texts_of(front, side, top) else return
+fn check_report(texts: [Text], reach: Int, may_mirror: Bool) {
   with_drawings(() => {
     titles = ["Front", "Side", "Top"][..texts.size].map(title => "{title}")
     for view, text in texts { write_file(titles[view], text) }
@@ -118,6 +109,24 @@ test "whoever makes the report's moves by hand finds just the squares that it li
       expect lines[1 + Int(moves[view] != Moves {})..] == findings
     }
   })
+}
+
+type SmallReach = Int where 0 <= it <= 2
+
+test "whoever makes the report's moves by hand finds just the squares that it lists" (
+  front: Sketch,
+  side: Sketch,
+  top: Sketch?,
+  reach: SmallReach,
+  may_mirror: Bool,
+) with scenarios {
+  texts = texts_of(front, side, top) else return
+  check_report(texts, reach, may_mirror)
+}
+
+test "the report lists every missing square, even if there are hundreds" with scenarios {
+  row = "#".repeat(18) + "\n"
+  check_report([row.repeat(14) + "\n" + row, row.repeat(16)], 0, false)
 }
 
 const small = "--size 16 --turn 2 --pause 3"
