@@ -70,6 +70,7 @@ proof fn neighbors_share_a_root(hedge: Hedge, a: Cube, b: Cube) {
   roots_tell_pieces(hedge, a, b)
 }
 
+// With a branch's new ranks in place of its old ones, the ranks are still those of a hedge.
 proof fn regrowth_stands(
   before: Hedge,
   stem: Cube,
@@ -85,22 +86,15 @@ proof fn regrowth_stands(
   prove every cube, rank in ranks { is_held(ranks, cube, rank) } by {
     prove before.new_rank(branch, regrown, cube) == rank
     if branch.has(cube) {
-      prove regrown.get(cube) == rank
       prove rank == 0 or any other: Cube {
         touches(cube, other) and ranks.get(other) is some(lower) and lower < rank
       }
     } else {
-      prove before.ranks.get(cube) == rank
       prove every other, lower in before.ranks { branch.has(other) or ranks.get(other) == lower }
-      prove rank == 0 or any other: Cube {
-        touches(cube, other) and ranks.get(other) is some(lower) and lower < rank
-      }
     }
   }
 
-  prove every cube in ranks.keys() { before.ranks.keys().has(cube) } by {
-    prove ranks.get(cube) == before.new_rank(branch, regrown, cube)
-  }
+  prove every cube in ranks.keys() { before.ranks.keys().has(cube) }
 
   prove every a: Cube {
     every b: Cube {
@@ -114,6 +108,7 @@ proof fn regrowth_stands(
   }
 }
 
+// Each root is an old one, or else the one that takes the stem's place.
 proof fn regrowth_adds_no_root(
   before: Hedge,
   stem: Cube,
