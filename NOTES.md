@@ -10,7 +10,13 @@
   missing. Lifting one is never tried, since then no cube could touch the ground.
 - **Should the top itself be mirrored too?** It isn't. Mirroring the front or the side does the
   same, except that a top that can't be centered exactly lands one square off. So at the very limit
-  of `--shift`, a mirrored top can supply more squares. One more square of `--shift` finds them.
+  of `--shift`, a mirrored top can supply more squares. One more square of `--shift` finds them,
+  unless it's already 16. And the front may be mirrored where mirroring the top would have done.
+- **May a drawing be reached by a link that leads out of the output folder?** It's refused, as with
+  `--out .` when `drawings` is a link. To allow it, package.stet would have to let the program read
+  any file.
+- **Must the frames outlast a power cut?** They do, but more than 32 of them are synced by syncing
+  the whole disk, so a run also waits for other programs' writes.
 
 ## Rules that must always hold
 1. No cube shows outside any silhouette from its viewing direction.
@@ -20,7 +26,8 @@
 5. A square is only missing if no cube could supply it without breaking rule 1 or 2.
 6. Shifting and mirroring never leave more squares missing than the drawings as given.
 7. The moves in the report are the ones that were made, and `--shift` and `--no-mirror` allow them.
-8. Trimming splits no piece, and leaves `--thickness` cubes behind each square, or all that it had.
+8. Trimming splits no piece, and leaves at least `--thickness` cubes behind each square, or all that
+   it had.
 
 ## Other rules
 - A drawing's blank margins are ignored, and drawings are never scaled. If the front and the side

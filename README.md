@@ -39,14 +39,15 @@ just the report, which lists each square that couldn't be supplied:
 |-|-|-|
 | `--shift SQUARES` | 4 | How far the front and the side may sink into the ground, and the top may slide |
 | `--no-mirror` | | Keeps every drawing the right way round, as for lettering |
-| `--thickness CUBES` | 1 | How many cubes trimming leaves behind each square. More makes a fuller hedge |
+| `--thickness CUBES` | 1 | The fewest cubes that trimming leaves behind a square. More makes a fuller hedge |
 | `--size PIXELS` | 400 | A frame's width and height |
 | `--turn FRAMES` | 18 | The frames in a quarter turn |
 | `--pause FRAMES` | 12 | The frames that each reveal is held for |
 
-It exits with 0 even if squares are missing, with 2 for a bad drawing or option, and with 3 if the
-output can't be written. On four cores, the samples take about 2 seconds and make up to 60 MB of
-frames. Drawings four times as wide and high take about 12 seconds.
+It exits with 0 even if squares are missing, with 2 for a bad drawing or option, with 3 if the
+output can't be written, and with 141 if a pipe's reader goes away. On four cores, the samples take
+about 2 seconds and make up to 60 MB of frames. Drawings four times as wide and high take about 7
+seconds, or 15 with `--thickness 16`.
 
 ## What's proved
 
@@ -58,9 +59,9 @@ These hold for any drawings and options, in every run that finishes.
 - No cube floats. Each has a way to the ground through cubes that meet face to face.
 - A square is missing only if no cube could supply it in the chosen layout. Every way from such a
   cube to the ground, however long, would show outside a silhouette.
-- Trimming adds no cube, never removes the last cube supplying a square, and leaves `--thickness`
-  cubes behind each square, or all that it had. What's left of each piece is still joined. That it
-  removes anything at all is only tested.
+- Trimming adds no cube, never removes the last cube supplying a square, and leaves at least
+  `--thickness` cubes behind each square, or all that it had. What's left of each piece is still
+  joined. That it removes anything at all is only tested.
 
 **The layout**
 - Each drawing is carved in its own view, with the layout's moves and no others, and those keep
@@ -77,11 +78,11 @@ These hold for any drawings and options, in every run that finishes.
 - These proofs stop at the values. Putting them into words and lines is only tested.
 
 **The command**
-- A text is accepted as a drawing just if it has a `#`, and only `#`, `.` and spaces in its lines.
-  Its squares are then exactly its `#`s, and its blank margins don't count.
+- A text is accepted as a drawing just if it has a `#`, and only `#`, `.` and spaces in its lines,
+  after any byte-order mark. Its squares are then exactly its `#`s, and its margins don't count.
 - The hedge that's reported comes from the named files in their order, and from `--shift`,
   `--no-mirror` and `--thickness`. The report that's printed is the one that's saved, and the scene
-  that's built for the frames has exactly that hedge's cubes.
+  that's passed on to be filmed has exactly that hedge's cubes.
 - A run removes a file only after it has locked the output folder, and only if the file is in it and
   has the name of a frame or the report. It writes only after that too, and over no file but the
   report. Telling those names from others, and holding the lock to the end, are only tested.
@@ -98,12 +99,12 @@ proofs rely on Stet's library, and on parallel work giving a plain loop's result
   shares no code with the program, and expects the same counts, marked drawings, squares and
   reasons.
 - Trimming leaves no single cube that could still go. It doesn't look for the smallest possible
-  hedge.
+  hedge. Its work for each cube stays small, in a few shapes and thicknesses.
 - The frames show the hedge truly. A script reads the saved reveals back, and checks that their
   green squares are those of the drawings, less those in the report.
 - A drawing is never replaced by the output, and runs into one folder don't mix their frames. After
-  a kill, a power cut or a failing disk, a folder that has a report has just that run's frames.
-- Reading files and options, the error messages, the exit codes and the camera's path.
+  a kill, a power cut or a failing disk, a folder that has a report has just that run's files.
+- Reading the options, the error messages, the exit codes and the camera's path.
 
 ## What's checked at run time
 
