@@ -90,8 +90,9 @@ These hold for any drawings and options, in every run that finishes.
   each drawing, that the output won't replace it. That check's answer is only tested.
 
 The claims share a few small definitions with the code: whether a hedge, a block or a scene has a
-cube, where a cube appears in a view, and a drawing's width and height. Those are only tested. The
-proofs rely on Stet's library, and on parallel work giving a plain loop's result.
+cube, where a cube appears in a view, a drawing's width and height, and the paths of the output
+folder and its files. Those are only tested. The proofs rely on Stet's library, and on parallel work
+giving a plain loop's result.
 
 ## What's only tested
 
