@@ -92,6 +92,22 @@ pub fn without_floating(places: Set<Place>) -> Set<Place> {
   }
 }
 
+// Gives each cube that doesn't float the lowest count of any way to it from the ground.
+pub fn overhangs(places: Set<Place>) -> Map<Place, Int> {
+  var lowest = Map.of(places.keys().filter(place => place.2 == 0), place => (place, 0))
+  loop {
+    before = copy lowest
+    for (x, y, z), so_far in before {
+      for next in around((x, y, z)) {
+        count = if next == (x, y, z + 1) { so_far } else { so_far + 1 }
+        if places.has(next) { lowest[next] = min(count, lowest.get(next) else count) }
+      }
+    }
+
+    if lowest == before { return lowest }
+  }
+}
+
 // Returns the cubes that show outside no stencil, even if they float.
 pub fn fitting(stencils: [Stencil]) -> Set<Place> {
   pictures: List<Picture> =

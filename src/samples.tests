@@ -1,4 +1,5 @@
 // Short ways for tests to write drawings and cubes.
+import random
 import ./cubes { Cube, Spot }
 import ./hedge { Hedge }
 import ./model { Place, Sketch, Stencil }
@@ -18,6 +19,12 @@ pub fn three(front: Str, side: Str, top: Str) -> Drawings {
 
 pub fn cubes_at(places: [(Int, Int, Int)]) -> Set<Cube> {
   Set.of(places.map(((x, y, z)) => Cube { x, y, z }))
+}
+
+// Fills about half of a block at random, which gives it far more twists than drawings would.
+pub fn thicket(seed: u16) -> Set<Place> {
+  var rng = random.new(seed)
+  Set.of(List.filled_by(125, i => (i % 5, i / 5 % 5, i / 25)).filter(_ => rng.below(2) == 0))
 }
 
 // Returns the text of two or three drawings, or none if one of them is blank.
