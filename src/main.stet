@@ -22,6 +22,7 @@ data Options {
   shift: search.Reach = 4,            // the farthest that a silhouette may be shifted
   no_mirror: Bool,                    // don't mirror a silhouette, as for lettering
   thickness: trimming.Thickness = 1,  // the cubes that trimming leaves behind each square
+  plan: Bool,                         // add a planting plan to the report, layer by layer
   size: render.Side = 400,            // the width and height of a frame
   turn: FrameCount = 18,              // the frames in a quarter turn
   pause: FrameCount = 12,             // the frames that each reveal is held for
@@ -83,7 +84,7 @@ spec fn was_read(plan: Plan, position: Int, file: cli.File) -> Bool {
 
 fn run(options: Options) {
   // The hedge that's reported is made from the drawings that were named, as the options say.
-  claim before report.describe(finished) {
+  claim before report.describe(finished, _) {
     was_read(finished.plan, 0, options.front)
       and was_read(finished.plan, 1, options.side)
       and if options.top is some(file) {
@@ -93,14 +94,14 @@ fn run(options: Options) {
       }
   }
 
-  claim before report.describe(finished) {
+  claim before report.describe(finished, _) {
     last search.best_plan(_, reach, may_mirror) returned best
       and (reach == options.shift and may_mirror != options.no_mirror)
       and identical(finished.plan, best)
       and search.is_allowed(finished.plan.layout, options.shift, not options.no_mirror)
   }
 
-  claim before report.describe(finished) {
+  claim before report.describe(finished, _) {
     last sculpture.carve(_) returned carved
       and carved.plan == finished.plan
       and trimming.is_trim_of(carved.hedge, finished.hedge, finished.plan)
@@ -109,7 +110,7 @@ fn run(options: Options) {
   }
 
   // No more squares are missing from it than if the drawings had been carved as given.
-  claim before report.describe(finished) {
+  claim before report.describe(finished, _) {
     last search.best_plan(drawings, _, _) returned _
       and is_plan_for(finished.plan, drawings)
       and finished.missing_count() <= sculpture.carve(Plan(drawings)).missing_count()
@@ -117,12 +118,12 @@ fn run(options: Options) {
 
   // That same hedge is filmed, and its report is the one that's saved and printed.
   claim before render.Scene.new(filmed) {
-    last report.describe(finished) returned _ and identical(filmed, finished)
+    last report.describe(finished, _) returned _ and identical(filmed, finished)
   }
 
   claim before output.save(_, filmed, _, _, saved) {
     (last render.Scene.new(_) returned scene and identical(filmed, scene))
-      and (last report.describe(_) returned summary and saved == summary)
+      and (last report.describe(_, _) returned summary and saved == summary)
   }
 
   // Nothing is saved until each drawing has been found to be safe from it.
@@ -137,7 +138,7 @@ fn run(options: Options) {
   }
 
   claim if succeeds {
-    last report.describe(_) returned summary and io.printed() == summary.bytes
+    last report.describe(_, _) returned summary and io.printed() == summary.bytes
   }
 
   drawings = Drawings {
@@ -148,7 +149,7 @@ fn run(options: Options) {
 
   var finished = sculpture.carve(search.best_plan(drawings, options.shift, not options.no_mirror))
   finished.trim(options.thickness)
-  summary = report.describe(finished)
+  summary = report.describe(finished, options.plan)
   if options.out is some(folder) {
     save(folder.path(), finished, summary, options) catch io.Error(e) {
       fail Failure.write_failed(e.unquoted())

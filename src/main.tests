@@ -129,6 +129,76 @@ test "the report lists every missing square, even if there are hundreds" with sc
   check_report([row.repeat(14) + "\n" + row, row.repeat(16)], 0, false)
 }
 
+// A / separates a drawing's rows.
+fn check_printed(drawings: [Str], options: Str, expected: Str) {
+  with_drawings(() => {
+    names = ["front", "side", "top"][..drawings.size].map(name => "{name}")
+    for view, rows in drawings { write_file(names[view], rows.replace("/", "\n") + "\n") }
+    expect run_command("{names.join(" ")} {options}") == CommandResult { stdout: expected }
+  })
+}
+
+test "the plan shows each layer from above" with scenarios {
+  check_printed(
+    ["###/#../#..", ".#/##/#."],
+    "--plan",
+    """
+      The hedge has 6 cubes, in 1 piece.
+
+      Front: 0 of 5 squares missing
+
+      Side: 0 of 4 squares missing
+
+      Plan: 3 wide, 2 deep, 3 high
+        It needs 1 plant. Its longest overhang is 3.
+
+      Layer 1: 1 cube
+          ...
+          #..
+
+      Layer 2: 2 cubes
+          o..
+          #..
+
+      Layer 3: 3 cubes
+          #oo
+          ...
+
+      """,
+  )
+}
+
+test "with no cubes, there's nothing to plant" with scenarios {
+  check_printed(
+    ["#./.#", "#./.#", "#./.#"],
+    "--shift 0 --no-mirror --plan",
+    """
+      The hedge has 0 cubes, in 0 pieces.
+
+      Front: 2 of 2 squares missing
+          ?.
+          .?
+        row 1, column 1: its cubes would spoil another view
+        row 2, column 2: its cubes would spoil another view
+
+      Side: 2 of 2 squares missing
+          ?.
+          .?
+        row 1, column 1: its cubes would spoil another view
+        row 2, column 2: its cubes would spoil another view
+
+      Top: 2 of 2 squares missing
+          ?.
+          .?
+        row 1, column 1: its cubes would spoil another view
+        row 2, column 2: its cubes would spoil another view
+
+      Plan: nothing to plant
+
+      """,
+  )
+}
+
 const small = "--size 16 --turn 2 --pause 3"
 
 fn frame(number: Int) -> List<u8>? { read_file_bytes("a/b/frame-{number.zero_pad(4)}.ppm") }
@@ -142,6 +212,16 @@ test "the frames and the report are saved in the folder" with scenarios {
     expect frame(3) != frame(4) and frame(4) == frame(6) and frame(6) != frame(7)
     expect frame(11) is not none and frame(12) is none
     expect run_command("ell tee --out ell").exit_code == 3
+  })
+}
+
+test "the plan is saved at the end of the report, and changes nothing else" with scenarios {
+  with_drawings(() => {
+    plain = run_command("ell tee --out a/b {small}").stdout
+    frames = List.filled_by(13, number => frame(number))
+    printed = run_command("ell tee --plan --out a/b {small}").stdout
+    expect printed.starts_with("{plain}\nPlan: ") and read_file("a/b/report.txt") == printed
+    expect List.filled_by(13, number => frame(number)) == frames
   })
 }
 

@@ -1,6 +1,7 @@
 // The report that tells the designer which squares the hedge doesn't show, and why.
 import ./cubes { Cube, Spot, View }
 import ./plan { Placement, Plan, fits, is_moved_by, lines_up }
+import ./planting
 import ./sculpture { Sculpture, could_supply, missing_squares }
 import ./silhouette { Silhouette, Square }
 
@@ -10,7 +11,7 @@ table title(view: View) -> Str {
   :top   => "Top"
 }
 
-pub fn describe(sculpture: Sculpture) -> Text {
+pub fn describe(sculpture: Sculpture, with_planting: Bool = false) -> Text {
   hedge = sculpture.hedge
   size = hedge.size().with_noun("cube", "cubes")
   var report = "The hedge has {size}, in {hedge.piece_count().with_noun("piece", "pieces")}.\n"
@@ -30,6 +31,7 @@ pub fn describe(sculpture: Sculpture) -> Text {
     }
   }
 
+  if with_planting { report += "\n" + planting.describe(sculpture) }
   report
 }
 

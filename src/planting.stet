@@ -1,0 +1,50 @@
+// The planting plan, which tells the designer where each cube is.
+import ./cubes { Cube }
+import ./hedge { Hedge }
+import ./overhang { longest_overhang }
+import ./sculpture { Sculpture }
+
+// The rows of marks in one layer, as it's seen from above. The front row is the last.
+type Layer = List<Text>
+
+pub fn describe(sculpture: Sculpture) -> Text {
+  longest = longest_overhang(sculpture.hedge.cubes()) else return "Plan: nothing to plant\n"
+  block = sculpture.plan.block
+  layers = layers_of(sculpture)
+  var text = "Plan: {block.width.with_commas()} wide, {block.depth.with_commas()} deep, "
+  text += "{layers.size.with_commas()} high\n"
+
+  plants = cube_count(layers[0]).with_noun("plant", "plants")
+  text += "  It needs {plants}. Its longest overhang is {longest.with_commas()}.\n"
+  for z, layer in layers {
+    text += "\nLayer {z + 1}: {cube_count(layer).with_noun("cube", "cubes")}\n"
+    for row in layer { text += "    {row}\n" }
+  }
+
+  text
+}
+
+fn cube_count(layer: Layer) -> Int { layer.sum(row => row.bytes.count(mark => mark != '.')) }
+
+// Returns the layers from the ground up to the highest cube.
+fn layers_of(sculpture: Sculpture) -> List<Layer> {
+  block = sculpture.plan.block
+  highest = sculpture.hedge.cubes().map(cube => cube.z).max() else return []
+  List.filled_by(highest + 1, z => {
+    List.filled_by(
+      block.depth,
+      row => row_of(sculpture.hedge, block.width, block.depth - 1 - row, z),
+    )
+  })
+}
+
+fn row_of(hedge: Hedge, width: Size, y: Int, z: Int) -> Text {
+  var row = ""
+  for x in 0..width { row.push(mark_of(hedge, Cube { x, y, z })) }
+  row
+}
+
+fn mark_of(hedge: Hedge, cube: Cube) -> Ascii {
+  if not hedge.has(cube) { return '.' }
+  if cube.z == 0 or hedge.has(Cube { ..cube, z: cube.z - 1 }) { '#' } else { 'o' }
+}
