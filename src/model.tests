@@ -108,6 +108,15 @@ pub fn overhangs(places: Set<Place>) -> Map<Place, Int> {
   }
 }
 
+// Limits that small drawings can reach.
+pub type SmallLimit = Int where 0 <= it <= 4
+
+// Returns the cubes that neither float nor overhang by more than the limit.
+pub fn standing(places: Set<Place>, limit: Int?) -> Set<Place> {
+  most = limit else return without_floating(places)
+  Set.of(overhangs(places).filter((_, count) => count <= most).keys())
+}
+
 // Returns the cubes that show outside no stencil, even if they float.
 pub fn fitting(stencils: [Stencil]) -> Set<Place> {
   pictures: List<Picture> =

@@ -1,4 +1,5 @@
-import ./model { Place }
+import random
+import ./model { Place, SmallLimit }
 import ./samples { cubes_at, thicket }
 
 fn longest_of(places: [Place]) -> Size? { longest_overhang(cubes_at(places).keys()) }
@@ -21,5 +22,19 @@ test "a way may start from any cube on the ground" {
 
 test "each cube's overhang matches the model's" (seed: u16) {
   places = thicket(seed)
-  expect by_place(measure(cubes_at(places.keys()))) == model.overhangs(places)
+  expect by_place(measure(cubes_at(places.keys()), none)) == model.overhangs(places)
+}
+
+test "a cut is refused just if another cube would exceed the limit" (seed: u16, limit: SmallLimit) {
+  var overhangs = Overhangs(cubes_at(thicket(seed).keys()), limit)
+  var places = model.standing(thicket(seed), limit)
+  var order = places.keys(), rng = random.new(seed)
+  rng.shuffle(edit order)
+  for (x, y, z) in order {
+    rest = places.filter(place => place != (x, y, z))
+    could_go = model.standing(rest, limit) == rest
+    expect overhangs.cut_if_rest_holds(Cube { x, y, z }) == could_go
+    if could_go { places = rest }
+    expect by_place(overhangs.counts) == model.overhangs(places)
+  }
 }
