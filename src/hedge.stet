@@ -2,11 +2,13 @@
 part proofs/pieces
 
 import ./cubes { Cube, touches }
+import ./overhang { Limit, Overhangs }
 import ./ways { Way, are_joined }
 
 // Each piece has one root, which stands on the ground and has a rank of 0. Every other cube touches
-// one of a lower rank, so following the ranks downward always ends on the ground.
-pub type Hedge { ranks: Map<Cube, Size> }
+// one of a lower rank, so following the ranks downward always ends on the ground. A hedge that was
+// grown within a limit also keeps track of its overhangs, and refuses any cut that would break it.
+pub type Hedge { ranks: Map<Cube, Size>, overhangs: Overhangs? = none }
   claim every cube, rank in @ranks { is_held(@ranks, cube, rank) }
   claim has_roots_apart(@ranks, @ranks.keys())
 
@@ -56,6 +58,7 @@ pub proof fn nothing_floats(hedge: Hedge, cube: Cube) {
 
 pub fn Hedge.has(self, cube: Cube) -> Bool { @ranks.has(cube) }
 pub fn Hedge.size(self) -> Size { @ranks.size }
+pub fn Hedge.limit(self) -> Limit? { @overhangs?.limit }
 
 pub fn Hedge.piece_count(self) -> Int {
   // It counts a list that has one cube from each piece.
@@ -132,6 +135,13 @@ pub fn Hedge.grow(room: Set<Cube>) -> Hedge {
 
   proof roots_stay_apart(ranks, room.keys(), ranks)
   Hedge { ranks }
+}
+
+// Grows into just the cubes of the room that are within the limit.
+pub fn Hedge.grow_within(room: Set<Cube>, limit: Limit) -> Hedge {
+  overhangs = Overhangs(room, limit)
+  grown = Hedge.grow(room.filter(cube => overhangs.has(cube)))
+  Hedge { ..grown, overhangs }
 }
 
 spec fn is_sound(ranks: Map<Cube, Size>, room: Set<Cube>) -> Bool {
@@ -217,8 +227,9 @@ pub spec fn splits_no_piece(before: Hedge, after: Hedge) -> Bool {
   }
 }
 
-// Removes the cube if each of its neighbors has something else of a lower rank to hold on to.
-// That's quick to tell, but it misses a cube that could go if the ranks were worked out again.
+// Removes the cube if each of its neighbors has something else of a lower rank to hold on to, and
+// the limit allows it. That's quick to tell, but it misses a cube that could go if the ranks were
+// worked out again.
 pub fn Hedge.cut_if_loose(edit self, cube: Cube) -> Bool {
   claim differs_by_cut(old self, self, cube, result) and splits_no_piece(old self, self)
 
@@ -227,11 +238,17 @@ pub fn Hedge.cut_if_loose(edit self, cube: Cube) -> Bool {
     if @has(neighbor) and not @is_held_without(neighbor, lost => lost == cube) { return false }
   }
 
+  if not release(edit @overhangs, cube) { return false }
   @ranks.swap_remove(cube)
   proof roots_stay_apart(old @ranks, (old @ranks).keys(), @ranks)
   proof pigeonhole(roots_of(self), root => root, roots_of(old self))
   proof a_split_adds_a_root(old self, self, cube)
   true
+}
+
+// The last check before a cut. If the limit lets the cube go, this takes it out of the overhangs.
+fn release(edit overhangs: Overhangs?, cube: Cube) -> Bool {
+  if edit overhangs is some(limited) { limited.cut_if_rest_holds(cube) } else { true }
 }
 
 fn Hedge.is_held_without(self, cube: Cube, is_lost: fn(Cube) -> Bool) -> Bool {
@@ -243,8 +260,8 @@ fn Hedge.is_held_without(self, cube: Cube, is_lost: fn(Cube) -> Bool) -> Bool {
       .any(other => not is_lost(other) and @ranks.get(other) is some(lower) and lower < rank)
 }
 
-// Removes the cube unless that would leave another floating or split a piece in two. Only the
-// branch that it held up is grown again, for its new ranks.
+// Removes the cube unless that would leave another floating or beyond the limit, or split a piece
+// in two. Only the branch that it held up is grown again, for its new ranks.
 pub fn Hedge.cut_if_rest_stands(edit self, cube: Cube) -> Bool {
   claim differs_by_cut(old self, self, cube, result) and splits_no_piece(old self, self)
 
@@ -254,6 +271,7 @@ pub fn Hedge.cut_if_rest_stands(edit self, cube: Cube) -> Bool {
   branch = @branch_of(cube)
   regrown = @regrow(branch, cube)
   if not branch.all(other => other == cube or regrown.has(other)) { return false }
+  if not release(edit @overhangs, cube) { return false }
 
   @ranks.swap_remove(cube)
   for other, new_rank in regrown { @ranks[other] = new_rank }

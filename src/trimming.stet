@@ -43,7 +43,7 @@ pub spec fn keeps_thickness(before: Hedge, after: Hedge, plan: Plan, thickness: 
   }
 }
 
-// Cuts spare cubes until each one that's left holds the hedge together.
+// Cuts spare cubes until each one that's left holds the hedge together, or within its limit.
 pub fn trim(edit hedge: Hedge, plan: Plan, thickness: Thickness) {
   claim is_trim_of(old hedge, hedge, plan) and splits_no_piece(old hedge, hedge)
   claim keeps_thickness(old hedge, hedge, plan, thickness)
@@ -54,16 +54,28 @@ pub fn trim(edit hedge: Hedge, plan: Plan, thickness: Thickness) {
   rng.shuffle(edit order)
 
   // Quick cuts do nearly all of the work, which leaves a small hedge for the thorough ones.
-  for is_thorough in [false, true] {
-    // A cube that has to stay needn't be tried again until one of its neighbors has gone.
-    var untried = Set.of(hedge.cubes())
-    while not untried.is_empty() {
-      for cube in order {
-        if not untried.swap_remove(cube) { continue }
-        cut_if_spare(edit hedge, cube, plan, thickness, is_thorough)
-        if not hedge.has(cube) {
-          untried.extend(cube.neighbors().filter(other => hedge.has(other)))
-        }
+  sweep(edit hedge, order, plan, thickness, is_thorough: false)
+  loop {
+    size = hedge.size()
+    sweep(edit hedge, order, plan, thickness, is_thorough: true)
+
+    // Under a limit, a cube may have stayed for the sake of a distant one that has since gone.
+    if hedge.limit() is none or hedge.size() == size { return }
+  }
+}
+
+// Tries to cut each cube, and tries it again whenever one of its neighbors has gone.
+fn sweep(edit hedge: Hedge, order: [Cube], plan: Plan, thickness: Thickness, is_thorough: Bool) {
+  claim is_trim_of(old hedge, hedge, plan) and splits_no_piece(old hedge, hedge)
+  claim keeps_thickness(old hedge, hedge, plan, thickness)
+
+  var untried = Set.of(hedge.cubes())
+  while not untried.is_empty() {
+    for cube in order {
+      if not untried.swap_remove(cube) { continue }
+      cut_if_spare(edit hedge, cube, plan, thickness, is_thorough)
+      if not hedge.has(cube) {
+        untried.extend(cube.neighbors().filter(other => hedge.has(other)))
       }
     }
   }

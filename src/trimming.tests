@@ -1,14 +1,20 @@
 import sim
-import ./model { Sketch }
+import ./model { Sketch, SmallLimit }
+import ./overhang { Limit }
 import ./samples { drawings_of, places_of, texts_of }
 
-fn check_trimming(texts: [Text], thickness: Thickness) {
+fn grown(plan: Plan, limit: Limit?) -> Hedge {
+  room = plan.allowed_cubes()
+  if limit is some(most) { Hedge.grow_within(room, most) } else { Hedge.grow(room) }
+}
+
+fn check_trimming(texts: [Text], thickness: Thickness, limit: Limit?) {
   plan = Plan(drawings_of(texts))
-  var hedge = Hedge.grow(plan.allowed_cubes())
+  var hedge = grown(plan, limit)
   before = places_of(hedge)
   trim(edit hedge, plan, thickness)
   after = places_of(hedge)
-  expect before.has_all(after) and model.without_floating(after) == after
+  expect before.has_all(after) and model.standing(after, limit) == after
 
   // Each square is as thick as was asked for, or as it was.
   for place in before {
@@ -29,7 +35,7 @@ fn check_trimming(texts: [Text], thickness: Thickness) {
     is_spare = every view in 0..texts.size { model.count_in_line(after, view, place) > thickness }
     if is_spare {
       rest = after.filter(other => other != place)
-      expect model.without_floating(rest) != rest or model.piece_count(rest) > pieces
+      expect model.standing(rest, limit) != rest or model.piece_count(rest) > pieces
     }
   }
 }
@@ -39,9 +45,12 @@ test "trimming takes all the surplus and nothing else" (
   side: Sketch,
   top: Sketch?,
   is_thick: Bool,
+  limit: SmallLimit,
 ) {
   texts = texts_of(front, side, top) else return
-  check_trimming(texts, if is_thick { 2 } else { 1 })
+  thickness = if is_thick { 2 } else { 1 }
+  check_trimming(texts, thickness, none)
+  check_trimming(texts, thickness, limit)
 }
 
 test "so it does in a larger hedge, which is full of holes and loops" {
@@ -52,7 +61,7 @@ test "so it does in a larger hedge, which is full of holes and loops" {
       .join("\n")
   })
 
-  check_trimming(texts, 1)
+  check_trimming(texts, 1, each(none, 0, 1, 2, 4))
 }
 
 type Pattern = solid | posts | lattice | speckled
