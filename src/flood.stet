@@ -82,18 +82,15 @@ fn flood(plan: Plan) -> List<Bool> {
         sculpture.stands_on(plan, foot, foot)
       }
 
-      reach_for(foot, plan, edit is_reached, edit tips)
+      climb_from(foot, plan, edit is_reached, edit tips)
     }
   }
 
-  while tips.pop() is some(tip) {
-    invariant every cube: Cube {
-      if has_reached(plan, is_reached, cube) {
-        tips.has(cube) or has_spread(plan, is_reached, cube)
-      }
-    }
-
-    spread(tip, plan, edit is_reached, edit tips)
+  // Each round reaches the cubes that overhang by one more than the last round's.
+  var overhang = 0
+  while not tips.is_empty() and plan.limit != overhang {
+    for tip in replace(edit tips, []) { spread(tip, plan, edit is_reached, edit tips) }
+    overhang += 1
   }
 
   prove every cube: Cube {
@@ -137,18 +134,20 @@ inline fn spread(tip: Cube, plan: Plan, edit is_reached: [Bool], edit tips: List
       sculpture.stands_on(plan, cube, tip)
     }
 
-    reach_for(cube, plan, edit is_reached, edit tips)
+    climb_from(cube, plan, edit is_reached, edit tips)
   }
 }
 
-inline fn reach_for(cube: Cube, plan: Plan, edit is_reached: [Bool], edit tips: List<Cube>) {
+// Reaches the cube and those straight above it, which overhang by no more than it does.
+inline fn climb_from(start: Cube, plan: Plan, edit is_reached: [Bool], edit tips: List<Cube>) {
   proved require is_sound(plan, is_reached, tips)
-    and (not fits(plan, cube) or could_stand(plan, cube))
+    and (not fits(plan, start) or could_stand(plan, start))
   claim is_sound(plan, is_reached, tips)
     and has_advanced(plan, old is_reached, old tips, is_reached, tips)
-  claim if fits(plan, cube) { has_reached(plan, is_reached, cube) }
+  claim if fits(plan, start) { has_reached(plan, is_reached, start) }
 
-  if plan.block.has(cube) and not is_reached[plan.block.index_of(cube)] and plan.allows(cube) {
+  var cube = start
+  while plan.block.has(cube) and not is_reached[plan.block.index_of(cube)] and plan.allows(cube) {
     is_reached[plan.block.index_of(cube)] = true
     tips.push(cube)
 
@@ -160,5 +159,7 @@ inline fn reach_for(cube: Cube, plan: Plan, edit is_reached: [Bool], edit tips: 
     } by {
       cubes.numbers_differ(plan.block, other, cube)
     }
+
+    cube.z += 1
   }
 }

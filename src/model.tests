@@ -132,7 +132,7 @@ pub fn fitting(stencils: [Stencil]) -> Set<Place> {
   places
 }
 
-pub fn carved(stencils: [Stencil]) -> Set<Place> { without_floating(fitting(stencils)) }
+pub fn carved(stencils: [Stencil], limit: Int?) -> Set<Place> { standing(fitting(stencils), limit) }
 
 // Returns the (row, column) of each mark that no cube is seen in.
 pub fn missing(places: Set<Place>, view: Int, stencil: Stencil) -> List<(Int, Int)> {
@@ -144,7 +144,7 @@ pub fn missing(places: Set<Place>, view: Int, stencil: Stencil) -> List<(Int, In
 pub fn findings(stencils: [Stencil], view: Int) -> (List<Text>, Int) {
   stencil = stencils[view]
   drawn = marks(stencil.drawing)
-  lost = missing(carved(stencils), view, stencil)
+  lost = missing(carved(stencils, none), view, stencil)
   if lost.is_empty() { return ([], 0) }
 
   var lines = List<Text>()

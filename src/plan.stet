@@ -1,5 +1,6 @@
 // A plan holds the silhouettes up against the block, and so says which cubes may stay.
 import ./cubes { Block, Cube, Spot, View }
+import ./overhang { Limit }
 import ./silhouette { Silhouette, Square }
 
 pub data Drawings { front: Silhouette, side: Silhouette, top: Silhouette? }
@@ -74,6 +75,7 @@ pub type Plan {
   pub readonly layout: Layout,
   pub readonly block: Block,
   pub readonly placements: List<Placement>,
+  pub readonly limit: Limit?,
 }
   // The silhouettes are where the layout says.
   claim follows(@placements, @layout)
@@ -124,8 +126,8 @@ pub spec fn is_plan_for(plan: Plan, drawings: Drawings) -> Bool {
     and (drawings.top is none or drawings.top == placed[2].silhouette)
 }
 
-pub fn Plan.new(drawings: Drawings, layout: Layout = Layout {}) -> Plan {
-  claim is_plan_for(result, drawings) and result.layout == layout
+pub fn Plan.new(drawings: Drawings, layout: Layout = Layout {}, limit: Limit? = none) -> Plan {
+  claim is_plan_for(result, drawings) and result.layout == layout and result.limit == limit
 
   Drawings { front, side, top } = drawings
   block = Block {
@@ -148,7 +150,7 @@ pub fn Plan.new(drawings: Drawings, layout: Layout = Layout {}) -> Plan {
     placements.push(Placement { view: :top, silhouette, corner, is_mirrored: false })
   }
 
-  Plan { layout, block, placements }
+  Plan { layout, block, placements, limit }
 }
 
 fn upright(view: View, take silhouette: Silhouette, sink: Size, is_mirrored: Bool) -> Placement {

@@ -51,7 +51,8 @@ pub fn carve(take plan: Plan) -> Sculpture {
     if fits(old plan, cube) and can_hold(result.hedge, cube) { result.hedge.has(cube) }
   }
 
-  grown = Hedge.grow(plan.allowed_cubes())
+  room = plan.allowed_cubes()
+  grown = if plan.limit is some(limit) { Hedge.grow_within(room, limit) } else { Hedge.grow(room) }
   prove every cube: Cube { grown.has(cube) == could_stand(plan, cube) } by {
     has_all_that_could_stand(grown, plan, cube)
   }

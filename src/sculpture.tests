@@ -1,4 +1,4 @@
-import ./model { Sketch }
+import ./model { Sketch, SmallLimit }
 import ./samples { Nudge, drawings_of, places_of, stencils_of, texts_of, two }
 
 test "the cubes and the missing squares match the model" (
@@ -6,11 +6,13 @@ test "the cubes and the missing squares match the model" (
   side: Sketch,
   top: Sketch?,
   nudge: Nudge,
+  most: SmallLimit,
 ) {
+  limit: SmallLimit? = each(none, most)
   texts = texts_of(front, side, top) else return
-  sculpture = carve(Plan(drawings_of(texts), nudge.layout()))
+  sculpture = carve(Plan(drawings_of(texts), nudge.layout(), limit))
   stencils = stencils_of(sculpture.plan, texts)
-  expected = model.carved(stencils)
+  expected = model.carved(stencils, limit)
   expect places_of(sculpture.hedge) == expected
   for view, placement in sculpture.plan.placements {
     missing = missing_squares(sculpture.hedge, placement)

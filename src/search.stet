@@ -2,6 +2,7 @@
 import parallel
 import ./cubes { Spot }
 import ./flood { quick_missing_count }
+import ./overhang { Limit }
 import ./plan { Drawings, Layout, Plan, is_plan_for }
 import ./sculpture { carve, could_supply, fewest_missing, fewest_missing_from }
 
@@ -40,31 +41,32 @@ spec fn size_of_change(layout: Layout) -> (Int, Int, Int) {
 }
 
 // Of the layouts that are equally good, this picks the one that changes the least.
-pub fn best_plan(drawings: Drawings, reach: Reach, may_mirror: Bool) -> Plan {
+pub fn best_plan(drawings: Drawings, reach: Reach, may_mirror: Bool, limit: Limit? = none) -> Plan {
   claim is_plan_for(result, drawings) and is_allowed(result.layout, reach, may_mirror)
-  claim carve(result).missing_count() <= carve(Plan(drawings)).missing_count()
+  claim result.limit == limit
+  claim carve(result).missing_count() <= carve(Plan(drawings, Layout {}, limit)).missing_count()
   claim every layout: Layout {
     if is_allowed(layout, reach, may_mirror) and is_worth_trying(layout, drawings) {
-      not is_better(Plan(drawings, layout), result)
+      not is_better(Plan(drawings, layout, limit), result)
     }
   }
 
-  as_drawn = Plan(drawings)
+  as_drawn = Plan(drawings, Layout {}, limit)
   to_beat = carve(as_drawn).missing_count()
   if to_beat == 0 { return as_drawn }
 
   candidates = layouts(drawings, reach, may_mirror)
-  scores = parallel.map(candidates, layout => score_of(drawings, layout, to_beat))
+  scores = parallel.map(candidates, layout => score_of(drawings, layout, limit, to_beat))
   winner = scores.find_min_by(score => score) else panic("there's always the layout as drawn")
-  best = Plan(drawings, candidates[winner])
+  best = Plan(drawings, candidates[winner], limit)
   if carve(best).missing_count() < to_beat { best } else { as_drawn }
 }
 
 // Returns the number of missing squares, or else `to_beat` if it's sure to be no fewer.
-fn score_of(drawings: Drawings, layout: Layout, to_beat: Int) -> Int {
-  claim min(result, to_beat) == min(fewest_missing(Plan(drawings, layout)), to_beat)
+fn score_of(drawings: Drawings, layout: Layout, limit: Limit?, to_beat: Int) -> Int {
+  claim min(result, to_beat) == min(fewest_missing(Plan(drawings, layout, limit)), to_beat)
 
-  plan = Plan(drawings, layout)
+  plan = Plan(drawings, layout, limit)
 
   // A square in conflict is sure to be missing, which rules out most layouts quickly.
   if has_conflicts(plan, at_least: to_beat) { to_beat } else { quick_missing_count(plan) }

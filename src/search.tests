@@ -1,4 +1,4 @@
-import ./model { Sketch, Stencil }
+import ./model { Sketch, SmallLimit, Stencil }
 import ./samples { Nudge, drawings_of, stencils_of, texts_of, three, two }
 
 test "drawings that already fit are left as they are" {
@@ -13,6 +13,12 @@ test "a drawing is sunk if its foot is a smaller loss than its head" {
 test "a drawing is sunk to stand a floating part on the ground" {
   expect best_plan(two("###/.../.#.", "##/../#."), 2, true).layout
     == Layout { front_sink: 2, side_sink: 2 }
+}
+
+test "a drawing is sunk if its foot is a smaller loss than its overhangs" {
+  drawings = two("#####/#####/..#..", "#/#/#")
+  expect best_plan(drawings, 4, true, limit: 1).layout == Layout { front_sink: 1 }
+  expect best_plan(drawings, 4, true, limit: 2).layout == Layout {}
 }
 
 test "a drawing is mirrored if that helps, unless that's forbidden" {
@@ -50,25 +56,32 @@ test "the quick count is the same as carving's" (
   side: Sketch,
   top: Sketch?,
   nudge: Nudge,
+  most: SmallLimit,
 ) {
   texts = texts_of(front, side, top) else return
-  plan = Plan(drawings_of(texts), nudge.layout())
+  plan = Plan(drawings_of(texts), nudge.layout(), each(none, most))
   expect quick_missing_count(plan) == carve(plan).missing_count()
 }
 
-fn model_missing_count(stencils: [Stencil]) -> Int {
-  places = model.carved(stencils)
+fn model_missing_count(stencils: [Stencil], limit: Limit?) -> Int {
+  places = model.carved(stencils, limit)
   var count = 0
   for view, stencil in stencils { count += model.missing(places, view, stencil).size }
   count
 }
 
-test "no layout within reach does better in the model" (front: Sketch, side: Sketch, top: Sketch?) {
+test "no layout within reach does better in the model" (
+  front: Sketch,
+  side: Sketch,
+  top: Sketch?,
+  most: SmallLimit,
+) {
+  limit: Limit? = each(none, most)
   texts = texts_of(front, side, top) else return
   drawings = drawings_of(texts)
-  found = model_missing_count(stencils_of(best_plan(drawings, 1, true), texts))
+  found = model_missing_count(stencils_of(best_plan(drawings, 1, true, limit), texts), limit)
   as_drawn = stencils_of(Plan(drawings), texts)
-  var fewest = model_missing_count(as_drawn)
+  var fewest = model_missing_count(as_drawn, limit)
 
   // The four low bits are the sinks and the mirrorings, and the rest is the top's shift.
   for choice in 0..if top is none { 16 } else { 16 * 9 } {
@@ -83,7 +96,7 @@ test "no layout within reach does better in the model" (front: Sketch, side: Ske
       stencils[2].up += choice / 48 - 1
     }
 
-    fewest = min(fewest, model_missing_count(stencils))
+    fewest = min(fewest, model_missing_count(stencils, limit))
   }
 
   expect found == fewest

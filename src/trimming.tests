@@ -2,15 +2,11 @@ import sim
 import ./model { Sketch, SmallLimit }
 import ./overhang { Limit }
 import ./samples { drawings_of, places_of, texts_of }
-
-fn grown(plan: Plan, limit: Limit?) -> Hedge {
-  room = plan.allowed_cubes()
-  if limit is some(most) { Hedge.grow_within(room, most) } else { Hedge.grow(room) }
-}
+import ./sculpture { carve }
 
 fn check_trimming(texts: [Text], thickness: Thickness, limit: Limit?) {
-  plan = Plan(drawings_of(texts))
-  var hedge = grown(plan, limit)
+  plan = Plan(drawings_of(texts), limit: limit)
+  var hedge = carve(plan).hedge
   before = places_of(hedge)
   trim(edit hedge, plan, thickness)
   after = places_of(hedge)
