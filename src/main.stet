@@ -4,7 +4,8 @@ import io
 import system
 import ./hedge { splits_no_piece }
 import ./output
-import ./plan { Drawings, Plan, is_plan_for }
+import ./overhang { Limit }
+import ./plan { Drawings, Layout, Plan, is_plan_for }
 import ./render
 import ./report
 import ./sculpture { Sculpture }
@@ -22,6 +23,7 @@ data Options {
   shift: search.Reach = 4,            // the farthest that a silhouette may be shifted
   no_mirror: Bool,                    // don't mirror a silhouette, as for lettering
   thickness: trimming.Thickness = 1,  // the cubes that trimming leaves behind each square
+  overhang: Limit?,                   // the most steps sideways or down from the ground to a cube
   plan: Bool,                         // add a planting plan to the report, layer by layer
   size: render.Side = 400,            // the width and height of a frame
   turn: FrameCount = 18,              // the frames in a quarter turn
@@ -35,6 +37,7 @@ Options is cli.Cli {
   out as "-o --out FOLDER",
   shift as "--shift SQUARES",
   thickness as "--thickness CUBES",
+  overhang as "--overhang CUBES",
   size as "--size PIXELS",
   turn as "--turn FRAMES",
   pause as "--pause FRAMES"
@@ -95,9 +98,10 @@ fn run(options: Options) {
   }
 
   claim before report.describe(finished, _) {
-    last search.best_plan(_, reach, may_mirror) returned best
+    last search.best_plan(_, reach, may_mirror, _) returned best
       and (reach == options.shift and may_mirror != options.no_mirror)
       and identical(finished.plan, best)
+      and finished.plan.limit == options.overhang
       and search.is_allowed(finished.plan.layout, options.shift, not options.no_mirror)
   }
 
@@ -109,11 +113,13 @@ fn run(options: Options) {
       and splits_no_piece(carved.hedge, finished.hedge)
   }
 
-  // No more squares are missing from it than if the drawings had been carved as given.
+  // No more squares are missing from it than if the drawings had been carved as given, under the
+  // same limit.
   claim before report.describe(finished, _) {
-    last search.best_plan(drawings, _, _) returned _
+    last search.best_plan(drawings, _, _, _) returned _
       and is_plan_for(finished.plan, drawings)
-      and finished.missing_count() <= sculpture.carve(Plan(drawings)).missing_count()
+      and finished.missing_count()
+        <= sculpture.carve(Plan(drawings, Layout {}, options.overhang)).missing_count()
   }
 
   // That same hedge is filmed, and its report is the one that's saved and printed.
@@ -147,7 +153,8 @@ fn run(options: Options) {
     top: if options.top is some(file) { read_silhouette(file) } else { none },
   }
 
-  var finished = sculpture.carve(search.best_plan(drawings, options.shift, not options.no_mirror))
+  chosen = search.best_plan(drawings, options.shift, not options.no_mirror, options.overhang)
+  var finished = sculpture.carve(chosen)
   finished.trim(options.thickness)
   summary = report.describe(finished, options.plan)
   if options.out is some(folder) {

@@ -4,7 +4,7 @@ import server/scenarios {
   CommandResult, check_concurrent, read_file, read_file_bytes, run_command, start_command,
   write_file,
 }
-import ./model { Moves, Sketch }
+import ./model { Moves, Sketch, SmallLimit }
 import ./samples { texts_of }
 
 fn with_drawings(scene: fn()) {
@@ -87,11 +87,12 @@ fn moves_in(section: Str) -> Moves {
   moves
 }
 
-fn check_report(texts: [Text], reach: Int, may_mirror: Bool) {
+fn check_report(texts: [Text], reach: Int, may_mirror: Bool, limit: Int?) {
   with_drawings(() => {
     titles = ["Front", "Side", "Top"][..texts.size].map(title => "{title}")
     for view, text in texts { write_file(titles[view], text) }
-    options = "--shift {reach}" + if may_mirror { "" } else { " --no-mirror" }
+    var options = "--shift {reach}" + if may_mirror { "" } else { " --no-mirror" }
+    if limit is some(most) { options += " --overhang {most}" }
     printed = run_command("{titles.join(" ")} {options}").stdout
     sections = printed.split_text("\n\n").list()[1..].map(section => "{section}")
     expect sections.size == texts.size
@@ -102,7 +103,7 @@ fn check_report(texts: [Text], reach: Int, may_mirror: Bool) {
       expect max(moves[view].right.abs(), moves[view].up.abs()) <= reach
       expect may_mirror or not moves[view].is_mirrored
 
-      (findings, lost) = model.findings(stencils, view)
+      (findings, lost) = model.findings(stencils, view, limit)
       total = model.marks(texts[view]).size.with_noun("square", "squares")
       lines = section.lines().map(line => "{line}")
       expect lines[0] == "{titles[view]}: {lost} of {total} missing"
@@ -119,14 +120,15 @@ test "whoever makes the report's moves by hand finds just the squares that it li
   top: Sketch?,
   reach: SmallReach,
   may_mirror: Bool,
+  limit: SmallLimit,
 ) with scenarios {
   texts = texts_of(front, side, top) else return
-  check_report(texts, reach, may_mirror)
+  check_report(texts, reach, may_mirror, each(none, limit))
 }
 
 test "the report lists every missing square, even if there are hundreds" with scenarios {
   row = "#".repeat(18) + "\n"
-  check_report([row.repeat(14) + "\n" + row, row.repeat(16)], 0, false)
+  check_report([row.repeat(14) + "\n" + row, row.repeat(16)], 0, false, none)
 }
 
 // A / separates a drawing's rows.
@@ -194,6 +196,149 @@ test "with no cubes, there's nothing to plant" with scenarios {
         row 2, column 2: its cubes would spoil another view
 
       Plan: nothing to plant
+
+      """,
+  )
+}
+
+test "a square that only the limit rules out has its own reason" with scenarios {
+  check_printed(
+    ["###.#/#.#../#..../#....", "#/#/#/#"],
+    "--overhang 2 --shift 0",
+    """
+      The hedge has 6 cubes, in 1 piece.
+
+      Front: 2 of 8 squares missing
+          ###.?
+          #.?..
+          #....
+          #....
+        row 1, column 5: its cubes would float
+        row 2, column 3: its cubes would overhang too far
+
+      Side: 0 of 4 squares missing
+
+      """,
+  )
+}
+
+test "a cube may overhang by exactly the limit, and a step down counts" with scenarios {
+  check_printed(
+    ["###.#/#.#../#..../#....", "#/#/#/#"],
+    "--overhang 3 --shift 0 --plan",
+    """
+      The hedge has 7 cubes, in 1 piece.
+
+      Front: 1 of 8 squares missing
+          ###.?
+          #.#..
+          #....
+          #....
+        row 1, column 5: its cubes would float
+
+      Side: 0 of 4 squares missing
+
+      Plan: 5 wide, 1 deep, 4 high
+        It needs 1 plant. Its longest overhang is 3.
+
+      Layer 1: 1 cube
+          #....
+
+      Layer 2: 1 cube
+          #....
+
+      Layer 3: 2 cubes
+          #.o..
+
+      Layer 4: 3 cubes
+          #o#..
+
+      """,
+  )
+}
+
+test "the layout is chosen under the limit" with scenarios {
+  check_printed(
+    ["#####/#####/..#..", "#/#/#"],
+    "--overhang 1",
+    """
+      The hedge has 10 cubes, in 1 piece.
+
+      Front: 1 of 11 squares missing
+        It's sunk 1 row into the ground.
+          #####
+          #####
+          ..?..
+        row 3, column 3: it's below the ground
+
+      Side: 1 of 3 squares missing
+          ?
+          #
+          #
+        row 1, column 1: its cubes would spoil another view
+
+      """,
+  )
+}
+
+test "trimming keeps a cube without which another would exceed the limit" with scenarios {
+  check_printed(
+    [".##/.##/#.#", "##/##/##", "..#/###"],
+    "--overhang 1 --plan",
+    """
+      The hedge has 8 cubes, in 2 pieces.
+
+      Front: 0 of 6 squares missing
+
+      Side: 0 of 6 squares missing
+
+      Top: 0 of 4 squares missing
+
+      Plan: 3 wide, 2 deep, 3 high
+        It needs 3 plants. Its longest overhang is 1.
+
+      Layer 1: 3 cubes
+          ..#
+          #.#
+
+      Layer 2: 3 cubes
+          ..#
+          .o#
+
+      Layer 3: 2 cubes
+          ..#
+          .#.
+
+      """,
+  )
+}
+
+test "with a limit of 0, every cube stands over the ground" with scenarios {
+  check_printed(
+    ["#.../#.##", ".#./###", "#.../##.#/...#"],
+    "--overhang 0 --plan",
+    """
+      The hedge has 6 cubes, in 2 pieces.
+
+      Front: 0 of 4 squares missing
+        It's mirrored.
+
+      Side: 0 of 4 squares missing
+
+      Top: 0 of 5 squares missing
+
+      Plan: 4 wide, 3 deep, 2 high
+        It needs 5 plants. Its longest overhang is 0.
+
+      Layer 1: 5 cubes
+          #...
+          ##.#
+          ...#
+
+      Layer 2: 1 cube
+          ....
+          ...#
+          ....
 
       """,
   )
@@ -304,6 +449,21 @@ test "a number that's out of range is refused" with scenarios {
     "--thickness 0",
   )
   with_drawings(() => { expect run_command("ell tee {option}").exit_code == 2 })
+}
+
+test "an overhang has to be a whole number, 0 or more" with scenarios {
+  value = each("-1", "1.5", "far", "")
+  with_drawings(() => {
+    refused = run_command("ell tee --overhang {value}")
+    expect refused.exit_code == 2 and refused.stdout == "" and refused.stderr.contains("--overhang")
+  })
+}
+
+test "a limit that no cube comes near changes nothing" with scenarios {
+  with_drawings(() => {
+    expect run_command("ell tee --plan --overhang {Int.max_value()}")
+      == run_command("ell tee --plan")
+  })
 }
 
 test "a reader that goes away, as head does, ends the tool quietly" with scenarios {

@@ -141,10 +141,10 @@ pub fn missing(places: Set<Place>, view: Int, stencil: Stencil) -> List<(Int, In
 }
 
 // Returns what the report should say of one view after its moves, and how many squares it lacks.
-pub fn findings(stencils: [Stencil], view: Int) -> (List<Text>, Int) {
+pub fn findings(stencils: [Stencil], view: Int, limit: Int?) -> (List<Text>, Int) {
   stencil = stencils[view]
   drawn = marks(stencil.drawing)
-  lost = missing(carved(stencils, none), view, stencil)
+  lost = missing(carved(stencils, limit), view, stencil)
   if lost.is_empty() { return ([], 0) }
 
   var lines = List<Text>()
@@ -160,13 +160,16 @@ pub fn findings(stencils: [Stencil], view: Int) -> (List<Text>, Int) {
   }
 
   blocked = missing(fitting(stencils), view, stencil)
+  floating = missing(carved(stencils, none), view, stencil)
   for mark in lost {
     why = if view < 2 and stencil.position(mark).1 < 0 {
       "it's below the ground"
     } else if blocked.has(mark) {
       "its cubes would spoil another view"
-    } else {
+    } else if floating.has(mark) {
       "its cubes would float"
+    } else {
+      "its cubes would overhang too far"
     }
 
     lines.push("  row {mark.0}, column {mark.1}: {why}")

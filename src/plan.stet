@@ -153,6 +153,8 @@ pub fn Plan.new(drawings: Drawings, layout: Layout = Layout {}, limit: Limit? = 
   Plan { layout, block, placements, limit }
 }
 
+pub fn Plan.without_limit(self) -> Plan { Plan { ..self, limit: none } }
+
 fn upright(view: View, take silhouette: Silhouette, sink: Size, is_mirrored: Bool) -> Placement {
   Placement { view, silhouette, corner: Spot { across: 0, up: -sink }, is_mirrored }
 }

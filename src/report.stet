@@ -2,7 +2,7 @@
 import ./cubes { Cube, Spot, View }
 import ./plan { Placement, Plan, fits, is_moved_by, lines_up }
 import ./planting
-import ./sculpture { Sculpture, could_supply, missing_squares }
+import ./sculpture { Sculpture, carve, could_supply, missing_squares }
 import ./silhouette { Silhouette, Square }
 
 table title(view: View) -> Str {
@@ -15,6 +15,7 @@ pub fn describe(sculpture: Sculpture, with_planting: Bool = false) -> Text {
   hedge = sculpture.hedge
   size = hedge.size().with_noun("cube", "cubes")
   var report = "The hedge has {size}, in {hedge.piece_count().with_noun("piece", "pieces")}.\n"
+  unlimited = sculpture.plan.limit.map(_ => carve(sculpture.plan.without_limit()).hedge)
   for placement in sculpture.plan.placements {
     missing = missing_squares(hedge, placement)
     total = placement.silhouette.squares().size.with_noun("square", "squares")
@@ -25,8 +26,9 @@ pub fn describe(sculpture: Sculpture, with_planting: Bool = false) -> Text {
       report += marked_drawing(placement.silhouette, Set.of(missing))
     }
 
+    missing_anyway = Set.of(unlimited.map(full => missing_squares(full, placement)) else missing)
     for square in missing {
-      why = reason(sculpture.plan, placement, square).text
+      why = reason(sculpture.plan, placement, square, missing_anyway.has(square)).text
       report += "  row {square.row}, column {square.column}: {why}\n"
     }
   }
@@ -111,13 +113,19 @@ fn marked_drawing(silhouette: Silhouette, missing: Set<Square>) -> Text {
   drawing
 }
 
-table Reason | text: Str {
-  buried     | "it's below the ground"
-  conflict   | "its cubes would spoil another view"
-  floating   | "its cubes would float"
+table Reason  | text: Str {
+  buried      | "it's below the ground"
+  conflict    | "its cubes would spoil another view"
+  floating    | "its cubes would float"
+  overhanging | "its cubes would overhang too far"
 }
 
-fn reason(plan: Plan, placement: Placement, square: Square) -> Reason {
+fn reason(
+  plan: Plan,
+  placement: Placement,
+  square: Square,
+  is_missing_without_limit: Bool,
+) -> Reason {
   // Only a square that no cube could supply is given a reason.
   proved require not could_supply(plan, placement, square)
 
@@ -135,6 +143,7 @@ fn reason(plan: Plan, placement: Placement, square: Square) -> Reason {
     any cube: Cube { lines_up(placement, cube, square) and cube.z >= 0 }
   }
 
+  if not is_missing_without_limit { return :overhanging }
   spot = placement.spot_of(square)
   if placement.view != :top and spot.up < 0 { return :buried }
   if plan.has_conflict(placement, square) { return :conflict }
