@@ -382,19 +382,20 @@ fn Hedge.regrow(self, branch: Set<Cube>, stem: Cube) -> Map<Cube, Size> {
 }
 
 // Whether the only way from `start` to its root leads through `stem`. Most such twigs are short, so
-// this spares most cubes the cost of growing their branch again.
+// this spares most cubes the cost of growing their branch again. It looks nearby first, since in
+// the solid parts that a low limit leaves, a way around the stem is close by.
 fn Hedge.hangs_from(self, start: Cube, stem: Cube) -> Bool {
   require @has(stem)
 
   if not @has(start) { return false }
   stem_rank = @ranks[stem]
-  var seen = Set.of([stem, start]), tips: List<Cube> = [start]
-  while tips.pop() is some(tip) {
+  var seen = Set.of([stem, start]), tips = Deque.of([start])
+  while tips.pop_front() is some(tip) {
     if @ranks[tip] <= stem_rank { return false }
     for cube in tip.neighbors() {
       if @has(cube) and not seen.has(cube) {
         seen.add(cube)
-        tips.push(cube)
+        tips.push_back(cube)
       }
     }
   }
