@@ -58,11 +58,11 @@ def check_reveal(drawing, section, frame):
     assert seen == expected, f"these squares differ: {sorted(seen ^ expected)}"
 
 
-def check(name, drawings):
+def check(name, drawings, *limit):
     files = [Path(f"{name}-{view}.txt") for view in range(len(drawings))]
     for file, drawing in zip(files, drawings):
         file.write_text("\n".join(drawing))
-    options = ["--out", name, "--size", "600", "--turn", "1", "--pause", "2"]
+    options = ["--out", name, "--size", "600", "--turn", "1", "--pause", "2", *limit]
     report = subprocess.check_output([os.environ["PROGRAM"], *files, *options], text=True)
     assert Path(name, "report.txt").read_text() == report
 
@@ -77,4 +77,5 @@ assert "column" not in check("two", [sample("rabbit"), sample("teapot")])
 assert "spoil" in check("three", [sample("rabbit"), sample("teapot"), sample("heart")])
 assert "mirrored" in check("mirrored", [["#..", "###"], ["#..", "###"], ["###", "..#", "..#"]])
 assert "float" in check("floating", [[".#.", "...", "###"], ["##", "#.", "##"]])
+assert "overhang" in check("limited", [sample("rabbit"), sample("teapot")], "--overhang", "4")
 assert "sunk" in check("large", [sample(name, 2) for name in ["rabbit", "teapot", "heart"]])

@@ -1,0 +1,71 @@
+#!/usr/bin/env python3
+# Plants the samples from their printed plans, as a gardener would. What grows has to keep within
+# the limit, and to be the hedge that the rest of the report describes.
+import os
+import re
+import resource
+import subprocess
+from collections import deque
+from pathlib import Path
+
+SAMPLES = Path(__file__).resolve().parent.parent / "drawings"
+
+
+def planted(layers):
+    marks = {
+        (x, y, z): mark
+        for z, layer in enumerate(layers)
+        for y, row in enumerate(reversed(layer.splitlines()[1:]))
+        for x, mark in enumerate(row.strip())
+        if mark != "."
+    }
+    for (x, y, z), mark in marks.items():
+        assert mark == ("#" if z == 0 or (x, y, z - 1) in marks else "o")
+    return set(marks)
+
+
+def longest_overhang(cubes):
+    counts, queue = {}, deque((cube, 0) for cube in cubes if cube[2] == 0)
+    while queue:
+        (x, y, z), count = queue.popleft()
+        if (x, y, z) in cubes and (x, y, z) not in counts:
+            counts[x, y, z] = count
+            queue.appendleft(((x, y, z + 1), count))
+            others = [(x - 1, y, z), (x + 1, y, z), (x, y - 1, z), (x, y + 1, z), (x, y, z - 1)]
+            queue.extend((other, count + 1) for other in others)
+    assert set(counts) == cubes, "a cube floats"
+    return max(counts.values())
+
+
+# Returns the longest overhang, and the number of squares that are missing.
+def check(names, limit):
+    files = [SAMPLES / f"{name}.txt" for name in names]
+    options = ["--plan"] + ([] if limit is None else ["--overhang", str(limit)])
+    report = subprocess.check_output([os.environ["PROGRAM"], *files, *options], text=True)
+    heading, *layers = report.split("\n\n")[1 + len(names) :]
+    cubes = planted(layers)
+    assert report.startswith(f"The hedge has {len(cubes):,} cubes")
+
+    longest, plants = longest_overhang(cubes), sum(z == 0 for _, _, z in cubes)
+    assert limit is None or longest <= limit
+    assert heading.splitlines() == [
+        f"Plan: 24 wide, 34 deep, {max(z for _, _, z in cubes) + 1} high",
+        f"  It needs {plants} plants. Its longest overhang is {longest}.",
+    ]
+
+    tallies = re.findall(r"(\d+) of (\d+) squares missing", report)
+    assert len(tallies) == len(names)
+    for (missing, total), (across, up) in zip(tallies, [(0, 2), (1, 2), (0, 1)]):
+        assert len({(cube[across], cube[up]) for cube in cubes}) == int(total) - int(missing)
+    return longest, sum(int(missing) for missing, _ in tallies)
+
+
+# The slowest run takes under two seconds of CPU time.
+resource.setrlimit(resource.RLIMIT_CPU, (20, 20))
+
+assert check(["rabbit", "teapot"], None) == (35, 0)
+for limit in range(37):
+    _, missing = check(["rabbit", "teapot"], limit)
+    assert (missing == 0) == (limit >= 12)
+for limit in [0, 1, 4, 12, 30, None]:
+    check(["rabbit", "teapot", "heart"], limit)
