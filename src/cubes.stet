@@ -62,6 +62,21 @@ pub fn Block.has(self, cube: Cube) -> Bool {
   0 <= cube.x < @width and 0 <= cube.y < @depth and 0 <= cube.z < @height
 }
 
+// The block's cubes in order, starting from these coordinates.
+pub spec fn Block.cubes_from(self, x: Int, y: Int, z: Int) -> [Cube] {
+  require x >= 0 and y >= 0 and z >= 0
+  claim every cube: Cube {
+    result.has(cube) == (@has(cube) and (cube.x, cube.y, cube.z) >= (x, y, z))
+  }
+
+  decreases (@width - x, @depth - y, @height - z)
+
+  if x >= @width { return [] }
+  if y >= @depth { return @cubes_from(x + 1, 0, 0) }
+  if z >= @height { return @cubes_from(x, y + 1, 0) }
+  [Cube { x, y, z }] + @cubes_from(x, y, z + 1)
+}
+
 pub fn Block.length_along(self, view: View) -> Size {
   match view {
     :front => @depth

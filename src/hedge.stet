@@ -3,7 +3,7 @@ part proofs/pieces
 
 import ./cubes { Cube, touches }
 import ./overhang { Limit, Overhangs }
-import ./ways { Way, are_joined }
+import ./ways { Way, are_joined, overhangs_at_most }
 
 // Each piece has one root, which stands on the ground and has a rank of 0. Every other cube touches
 // one of a lower rank, so following the ranks downward always ends on the ground. A hedge that was
@@ -11,6 +11,9 @@ import ./ways { Way, are_joined }
 pub type Hedge { ranks: Map<Cube, Size>, overhangs: Overhangs? = none }
   claim every cube, rank in @ranks { is_held(@ranks, cube, rank) }
   claim has_roots_apart(@ranks, @ranks.keys())
+  claim if @overhangs is some(limited) {
+    every cube: Cube { limited.has(cube) == @ranks.has(cube) }
+  }
 
 spec fn is_held(ranks: Map<Cube, Size>, cube: Cube, rank: Int) -> Bool {
   if rank == 0 { return cube.z == 0 }
@@ -54,6 +57,25 @@ pub proof fn nothing_floats(hedge: Hedge, cube: Cube) {
 
   spec down = Way { steps: way_down(hedge, cube) }
   prove down.grounds(cube) and every step in down.steps { hedge.has(step) }
+}
+
+// Whether each cube has a way from the ground, through the hedge, that counts no more than `most`.
+pub spec fn keeps_within(hedge: Hedge, most: Int) -> Bool {
+  every cube: Cube {
+    if hedge.has(cube) { overhangs_at_most(hedge.cubes(), cube, most) }
+  }
+}
+
+pub proof fn keeps_its_limit(hedge: Hedge) {
+  claim if hedge.limit() is some(limit) { keeps_within(hedge, limit) }
+
+  if hedge.overhangs is some(limited) {
+    prove every cube: Cube {
+      if hedge.has(cube) { overhangs_at_most(hedge.ranks.keys(), cube, limited.limit) }
+    } by {
+      overhang.none_exceeds(limited, hedge.ranks.keys(), cube)
+    }
+  }
 }
 
 pub fn Hedge.has(self, cube: Cube) -> Bool { @ranks.has(cube) }
@@ -101,6 +123,7 @@ pub spec fn can_hold(hedge: Hedge, cube: Cube) -> Bool {
 // Grows up from the ground into as much of the room as it can reach. A piece's root is the first of
 // its ground cubes in the room's order.
 pub fn Hedge.grow(room: Set<Cube>) -> Hedge {
+  claim result.limit() is none
   claim every cube: Cube {
     if result.has(cube) { room.has(cube) }
   }
@@ -139,8 +162,20 @@ pub fn Hedge.grow(room: Set<Cube>) -> Hedge {
 
 // Grows into just the cubes of the room that are within the limit.
 pub fn Hedge.grow_within(room: Set<Cube>, limit: Limit) -> Hedge {
+  proved require every cube in room { cube.z >= 0 }
+  claim result.limit() == limit
+  claim every cube: Cube {
+    result.has(cube) == overhangs_at_most(room.keys(), cube, limit)
+  }
+
   overhangs = Overhangs(room, limit)
   grown = Hedge.grow(room.filter(cube => overhangs.has(cube)))
+  prove every cube: Cube {
+    if overhangs.has(cube) { grown.has(cube) }
+  } by {
+    ways.borne_within(room.keys(), cube, limit, limit, other => grown.has(other))
+  }
+
   Hedge { ..grown, overhangs }
 }
 
@@ -232,6 +267,7 @@ pub spec fn splits_no_piece(before: Hedge, after: Hedge) -> Bool {
 // worked out again.
 pub fn Hedge.cut_if_loose(edit self, cube: Cube) -> Bool {
   claim differs_by_cut(old self, self, cube, result) and splits_no_piece(old self, self)
+  claim @limit() == (old self).limit()
 
   if not @has(cube) { return false }
   for neighbor in cube.neighbors() {
@@ -248,6 +284,13 @@ pub fn Hedge.cut_if_loose(edit self, cube: Cube) -> Bool {
 
 // The last check before a cut. If the limit lets the cube go, this takes it out of the overhangs.
 fn release(edit overhangs: Overhangs?, cube: Cube) -> Bool {
+  claim overhangs?.limit == (old overhangs)?.limit
+  claim if old overhangs is some(before) and overhangs is some(after) {
+    every other: Cube {
+      after.has(other) == (before.has(other) and not (result and other == cube))
+    }
+  }
+
   if edit overhangs is some(limited) { limited.cut_if_rest_holds(cube) } else { true }
 }
 
@@ -264,6 +307,7 @@ fn Hedge.is_held_without(self, cube: Cube, is_lost: fn(Cube) -> Bool) -> Bool {
 // in two. Only the branch that it held up is grown again, for its new ranks.
 pub fn Hedge.cut_if_rest_stands(edit self, cube: Cube) -> Bool {
   claim differs_by_cut(old self, self, cube, result) and splits_no_piece(old self, self)
+  claim @limit() == (old self).limit()
 
   rank = @ranks.get(cube) else return false
   if rank > 0 and cube.neighbors().any(neighbor => @hangs_from(neighbor, cube)) { return false }

@@ -2,7 +2,7 @@
 import cli
 import io
 import system
-import ./hedge { splits_no_piece }
+import ./hedge { keeps_within, splits_no_piece }
 import ./output
 import ./overhang { Limit }
 import ./plan { Drawings, Layout, Plan, is_plan_for }
@@ -111,6 +111,11 @@ fn run(options: Options) {
       and trimming.is_trim_of(carved.hedge, finished.hedge, finished.plan)
       and trimming.keeps_thickness(carved.hedge, finished.hedge, finished.plan, options.thickness)
       and splits_no_piece(carved.hedge, finished.hedge)
+  }
+
+  // None of its cubes overhangs by more than the limit that was asked for.
+  claim before report.describe(finished, _) {
+    if options.overhang is some(limit) { keeps_within(finished.hedge, limit) }
   }
 
   // No more squares are missing from it than if the drawings had been carved as given, under the

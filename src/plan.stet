@@ -164,6 +164,15 @@ pub spec fn fits(plan: Plan, cube: Cube) -> Bool {
   cube.z >= 0 and every placement in plan.placements { is_inside(placement, cube) }
 }
 
+// The cubes that fit, as a list for claims.
+pub spec fn fitting(plan: Plan) -> [Cube] {
+  opaque
+
+  claim every cube: Cube { result.has(cube) == fits(plan, cube) }
+
+  plan.block.cubes_from(0, 0, 0).filter(cube => fits(plan, cube))
+}
+
 pub fn Plan.allows(self, cube: Cube) -> Bool {
   claim result == fits(self, cube)
 

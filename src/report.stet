@@ -1,8 +1,9 @@
 // The report that tells the designer which squares the hedge doesn't show, and why.
 import ./cubes { Cube, Spot, View }
+import ./hedge { Hedge }
 import ./plan { Placement, Plan, fits, is_moved_by, lines_up }
 import ./planting
-import ./sculpture { Sculpture, carve, could_supply, missing_squares }
+import ./sculpture { Sculpture, carve, could_reach_ground, could_supply, missing_squares }
 import ./silhouette { Silhouette, Square }
 
 table title(view: View) -> Str {
@@ -15,7 +16,7 @@ pub fn describe(sculpture: Sculpture, with_planting: Bool = false) -> Text {
   hedge = sculpture.hedge
   size = hedge.size().with_noun("cube", "cubes")
   var report = "The hedge has {size}, in {hedge.piece_count().with_noun("piece", "pieces")}.\n"
-  unlimited = sculpture.plan.limit.map(_ => carve(sculpture.plan.without_limit()).hedge)
+  unlimited = hedge_without_limit(sculpture.plan)
   for placement in sculpture.plan.placements {
     missing = missing_squares(hedge, placement)
     total = placement.silhouette.squares().size.with_noun("square", "squares")
@@ -26,7 +27,8 @@ pub fn describe(sculpture: Sculpture, with_planting: Bool = false) -> Text {
       report += marked_drawing(placement.silhouette, Set.of(missing))
     }
 
-    missing_anyway = Set.of(unlimited.map(full => missing_squares(full, placement)) else missing)
+    missing_anyway =
+      Set.of(if unlimited is some(full) { missing_squares(full, placement) } else { missing })
     for square in missing {
       why = reason(sculpture.plan, placement, square, missing_anyway.has(square)).text
       report += "  row {square.row}, column {square.column}: {why}\n"
@@ -120,6 +122,25 @@ table Reason  | text: Str {
   overhanging | "its cubes would overhang too far"
 }
 
+spec fn could_supply_without_limit(plan: Plan, placement: Placement, square: Square) -> Bool {
+  any cube: Cube {
+    lines_up(placement, cube, square) and could_reach_ground(plan, cube)
+  }
+}
+
+// Returns what would stand if the limit were lifted, or none if there's no limit to lift.
+fn hedge_without_limit(plan: Plan) -> Hedge? {
+  claim (result is none) == (plan.limit is none)
+  claim if result is some(full) {
+    every cube: Cube { full.has(cube) == could_reach_ground(plan, cube) }
+  }
+
+  if plan.limit is none { return none }
+  unlimited = plan.without_limit()
+  prove every cube: Cube { fits(unlimited, cube) == fits(plan, cube) }
+  carve(unlimited).hedge
+}
+
 fn reason(
   plan: Plan,
   placement: Placement,
@@ -128,9 +149,11 @@ fn reason(
 ) -> Reason {
   // Only a square that no cube could supply is given a reason.
   proved require not could_supply(plan, placement, square)
+  proved require is_missing_without_limit != could_supply_without_limit(plan, placement, square)
 
-  // Since no cube can supply it, one that fits has no way to the ground.
-  claim (result == :floating)
+  // Since no cube can supply it, one that fits is beyond the limit or has no way to the ground.
+  claim (result == :overhanging) == could_supply_without_limit(plan, placement, square)
+  claim (result is :floating | :overhanging)
     == any cube: Cube { lines_up(placement, cube, square) and fits(plan, cube) }
 
   claim if result == :buried {

@@ -2,17 +2,22 @@
 part proofs/standing
 
 import ./cubes { Cube, touches }
-import ./hedge { Hedge, can_hold, splits_no_piece }
-import ./plan { Placement, Plan, fits, lines_up }
+import ./hedge { Hedge, can_hold, keeps_within, splits_no_piece }
+import ./overhang { permits }
+import ./plan { Placement, Plan, fits, fitting, lines_up }
 import ./silhouette { Square, is_in_reading_order }
 import ./trimming { Thickness, is_trim_of, keeps_thickness }
-import ./ways { Way }
+import ./ways { Way, overhangs_at_most }
 
 pub type Sculpture { pub readonly plan: Plan, pub readonly hedge: Hedge }
   // No cube shows outside any silhouette.
   claim every cube: Cube {
     if @hedge.has(cube) { fits(@plan, cube) }
   }
+
+  // No cube overhangs by more than the limit.
+  claim @hedge.limit() == @plan.limit
+  claim if @plan.limit is some(limit) { keeps_within(@hedge, limit) }
 
   // A square is missing just if no cube could supply it. This holds after trimming too.
   claim every placement in @plan.placements {
@@ -27,8 +32,15 @@ pub spec fn could_supply(plan: Plan, placement: Placement, square: Square) -> Bo
   }
 }
 
-// Whether any way at all leads from the cube to the ground without showing outside a silhouette.
+// Whether the cube has a way to the ground that shows outside no silhouette, and keeps to the
+// limit.
 pub spec fn could_stand(plan: Plan, cube: Cube) -> Bool {
+  limit = plan.limit else return could_reach_ground(plan, cube)
+  overhangs_at_most(fitting(plan), cube, limit)
+}
+
+// Whether any way at all leads from the cube to the ground without showing outside a silhouette.
+pub spec fn could_reach_ground(plan: Plan, cube: Cube) -> Bool {
   any way: Way {
     way.grounds(cube) and every step in way.steps { fits(plan, step) }
   }
@@ -46,17 +58,31 @@ pub spec fn fewest_missing_from(plan: Plan, placement: Placement) -> Int {
 pub fn carve(take plan: Plan) -> Sculpture {
   claim result.plan == old plan
 
-  // Nothing is cut away unless it would show outside a silhouette or float.
-  claim every cube: Cube {
-    if fits(old plan, cube) and can_hold(result.hedge, cube) { result.hedge.has(cube) }
+  // Nothing is cut away unless it would show outside a silhouette, float or exceed the limit.
+  claim every cube: Cube { result.hedge.has(cube) == could_stand(old plan, cube) }
+  claim if (old plan).limit is none {
+    every cube: Cube {
+      if fits(old plan, cube) and can_hold(result.hedge, cube) { result.hedge.has(cube) }
+    }
   }
 
   room = plan.allowed_cubes()
   grown = if plan.limit is some(limit) { Hedge.grow_within(room, limit) } else { Hedge.grow(room) }
   prove every cube: Cube { grown.has(cube) == could_stand(plan, cube) } by {
-    has_all_that_could_stand(grown, plan, cube)
+    if plan.limit is some(limit) {
+      if grown.has(cube) {
+        ways.borne_among_more(room.keys(), fitting(plan), cube, limit, limit)
+      }
+
+      if could_stand(plan, cube) {
+        ways.borne_among_more(fitting(plan), room.keys(), cube, limit, limit)
+      }
+    } else {
+      has_all_that_could_stand(grown, plan, cube)
+    }
   }
 
+  proof hedge.keeps_its_limit(grown)
   Sculpture { hedge: grown, plan }
 }
 
@@ -107,4 +133,5 @@ pub fn Sculpture.trim(edit self, thickness: Thickness) {
   claim splits_no_piece(old @hedge, @hedge)
 
   trimming.trim(edit @hedge, @plan, thickness)
+  proof hedge.keeps_its_limit(@hedge)
 }

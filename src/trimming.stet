@@ -47,6 +47,7 @@ pub spec fn keeps_thickness(before: Hedge, after: Hedge, plan: Plan, thickness: 
 pub fn trim(edit hedge: Hedge, plan: Plan, thickness: Thickness) {
   claim is_trim_of(old hedge, hedge, plan) and splits_no_piece(old hedge, hedge)
   claim keeps_thickness(old hedge, hedge, plan, thickness)
+  claim hedge.limit() == (old hedge).limit()
 
   // Cutting at random leaves a bush that gives nothing away between reveals, where cutting from the
   // outside in would leave crossed cut-outs. The seed is fixed, so that a run can be repeated.
@@ -68,6 +69,7 @@ pub fn trim(edit hedge: Hedge, plan: Plan, thickness: Thickness) {
 fn sweep(edit hedge: Hedge, order: [Cube], plan: Plan, thickness: Thickness, is_thorough: Bool) {
   claim is_trim_of(old hedge, hedge, plan) and splits_no_piece(old hedge, hedge)
   claim keeps_thickness(old hedge, hedge, plan, thickness)
+  claim hedge.limit() == (old hedge).limit()
 
   var untried = Set.of(hedge.cubes())
   while not untried.is_empty() {
@@ -90,6 +92,7 @@ fn cut_if_spare(
 ) {
   claim is_trim_of(old hedge, hedge, plan) and splits_no_piece(old hedge, hedge)
   claim keeps_thickness(old hedge, hedge, plan, thickness)
+  claim hedge.limit() == (old hedge).limit()
 
   if not hedge.has(cube) { return }
   is_spare = plan.placements.all(

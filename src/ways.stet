@@ -106,3 +106,121 @@ pub proof fn joined_within(cubes: [Cube], a: Cube, b: Cube, is_within: fn(Cube) 
     started_within(way, is_within)
   }
 }
+
+pub spec fn is_directly_on(cube: Cube, below: Cube) -> Bool {
+  cube.x == below.x and cube.y == below.y and cube.z == below.z + 1
+}
+
+// A step straight up counts 0, and a step sideways or down counts 1.
+pub spec fn step_overhang(from: Cube, to: Cube) -> Int {
+  if is_directly_on(to, from) { 0 } else { 1 }
+}
+
+// A way lists its foot last, so its steps are counted as they'd be taken from that end.
+pub spec fn Way.overhang(self) -> Int {
+  claim result >= 0
+  decreases @steps.size
+
+  if @steps.size < 2 { return 0 }
+  Way { steps: @steps[1..] }.overhang() + step_overhang(@steps[1], @steps[0])
+}
+
+// Whether some way from the ground to the cube, through these cubes, counts no more than `most`.
+pub spec fn overhangs_at_most(cubes: [Cube], cube: Cube, most: Int) -> Bool {
+  opaque
+
+  claim if result { cubes.has(cube) and most >= 0 }
+
+  any way: Way { way.bears(cubes, cube, most) }
+}
+
+pub spec fn Way.bears(self, cubes: [Cube], cube: Cube, most: Int) -> Bool {
+  @grounds(cube) and @overhang() <= most and every step in @steps { cubes.has(step) }
+}
+
+proof fn borne_along(cubes: [Cube], way: Way, cube: Cube, most: Int) {
+  require way.bears(cubes, cube, most)
+  claim overhangs_at_most(cubes, cube, most)
+}
+
+pub proof fn borne_by_ground(cubes: [Cube], cube: Cube, most: Int) {
+  require cubes.has(cube) and cube.z == 0 and most >= 0
+  claim overhangs_at_most(cubes, cube, most)
+
+  borne_along(cubes, Way { steps: [cube] }, cube, most)
+}
+
+// Whether a way to the cube that counts no more than `most` can take its last step from `support`.
+pub spec fn can_bear(cubes: [Cube], support: Cube, cube: Cube, most: Int) -> Bool {
+  touches(support, cube) and overhangs_at_most(cubes, support, most - step_overhang(support, cube))
+}
+
+pub proof fn borne_by(cubes: [Cube], support: Cube, cube: Cube, most: Int) {
+  require cubes.has(cube) and can_bear(cubes, support, cube, most)
+  claim overhangs_at_most(cubes, cube, most)
+
+  prove every way: Way {
+    if way.bears(cubes, support, most - step_overhang(support, cube)) {
+      overhangs_at_most(cubes, cube, most)
+    }
+  } by {
+    prove ([cube] + way.steps)[1..] == way.steps
+    borne_along(cubes, Way { steps: [cube] + way.steps }, cube, most)
+  }
+}
+
+pub proof fn has_a_last_step(cubes: [Cube], cube: Cube, most: Int) {
+  require overhangs_at_most(cubes, cube, most) and cube.z != 0
+  claim any support: Cube { can_bear(cubes, support, cube, most) }
+
+  prove every way: Way {
+    if way.bears(cubes, cube, most) {
+      way.steps.size > 1 and can_bear(cubes, way.steps[1], cube, most)
+    }
+  } by {
+    spec support = way.steps[1]
+    borne_along(cubes, Way { steps: way.steps[1..] }, support, most - step_overhang(support, cube))
+  }
+}
+
+pub proof fn borne_among_more(cubes: [Cube], more: [Cube], cube: Cube, least: Int, most: Int) {
+  require overhangs_at_most(cubes, cube, least) and least <= most
+  require every other in cubes { more.has(other) }
+  claim overhangs_at_most(more, cube, most)
+
+  prove every way: Way {
+    if way.bears(cubes, cube, least) { overhangs_at_most(more, cube, most) }
+  } by {
+    borne_along(more, way, cube, most)
+  }
+}
+
+// A region has every cube within the limit, if it has those on the ground and those beside it.
+pub proof fn borne_within(
+  cubes: [Cube],
+  cube: Cube,
+  most: Int,
+  limit: Int,
+  is_within: fn(Cube) -> Bool,
+) {
+  require overhangs_at_most(cubes, cube, most)
+    and most <= limit
+    and every other in cubes { other.z >= 0 }
+  require every other: Cube {
+    is_held = other.z == 0 or any support: Cube { is_within(support) and touches(support, other) }
+    if is_held and overhangs_at_most(cubes, other, limit) { is_within(other) }
+  }
+
+  claim is_within(cube)
+  decreases (most, cube.z)
+
+  borne_among_more(cubes, cubes, cube, most, limit)
+  if cube.z != 0 {
+    has_a_last_step(cubes, cube, most)
+    prove every support: Cube {
+      if can_bear(cubes, support, cube, most) { is_within(support) }
+    } by {
+      borne_within(cubes, support, most - step_overhang(support, cube), limit, is_within)
+    }
+  }
+}

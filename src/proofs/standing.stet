@@ -1,32 +1,20 @@
 // Lemmas about which cubes could stand.
 part of sculpture
 
-pub proof fn stands_on(plan: Plan, cube: Cube, support: Cube) {
-  require fits(plan, cube)
-    and (cube.z == 0 or (could_stand(plan, support) and touches(support, cube)))
-  claim could_stand(plan, cube)
+// Whatever the limit, a cube that's borne within it could stand.
+pub proof fn stands_if_borne(plan: Plan, cube: Cube, most: Int) {
+  require overhangs_at_most(fitting(plan), cube, most) and permits(plan.limit, most)
+  claim could_stand(plan, cube) and could_reach_ground(plan, cube)
 
-  if cube.z == 0 {
-    stands_by(plan, cube, Way { steps: [cube] })
-  } else {
-    prove every way: Way {
-      if way.grounds(support) and every step in way.steps { fits(plan, step) } {
-        could_stand(plan, cube)
-      }
-    } by {
-      stands_by(plan, cube, Way { steps: [cube] + way.steps })
-    }
+  if plan.limit is some(limit) {
+    ways.borne_among_more(fitting(plan), fitting(plan), cube, most, limit)
   }
 }
 
-proof fn stands_by(plan: Plan, cube: Cube, way: Way) {
-  require way.grounds(cube) and every step in way.steps { fits(plan, step) }
-  claim could_stand(plan, cube)
-}
-
-// A region has every cube that could stand, if it has those that fit on the ground or beside it.
+// A region has every cube that could reach the ground, if it has those that fit on the ground or
+// beside it.
 pub proof fn is_grown_into(plan: Plan, cube: Cube, is_within: fn(Cube) -> Bool) {
-  require could_stand(plan, cube)
+  require could_reach_ground(plan, cube)
   require every foot: Cube {
     if fits(plan, foot) and foot.z == 0 { is_within(foot) }
   }
@@ -55,8 +43,8 @@ proof fn has_all_that_could_stand(grown: Hedge, plan: Plan, cube: Cube) {
     if fits(plan, other) and can_hold(grown, other) { grown.has(other) }
   }
 
-  claim grown.has(cube) == could_stand(plan, cube)
+  claim grown.has(cube) == could_reach_ground(plan, cube)
 
   if grown.has(cube) { hedge.nothing_floats(grown, cube) }
-  if could_stand(plan, cube) { is_grown_into(plan, cube, other => grown.has(other)) }
+  if could_reach_ground(plan, cube) { is_grown_into(plan, cube, other => grown.has(other)) }
 }

@@ -1,0 +1,59 @@
+// Lemmas that say when a cube's count is its overhang.
+part of overhang
+
+// No count is too low, since following the supports from a cube gives a way to the ground.
+proof fn count_has_a_way(counts: Counts, limit: Limit?, cubes: [Cube], cube: Cube, most: Int) {
+  require is_sound(counts, limit) and every other, _ in counts { cubes.has(other) }
+  require is_counted(counts, cube, most)
+  claim overhangs_at_most(cubes, cube, most)
+  decreases (most, cube.z)
+
+  if cube.z == 0 {
+    ways.borne_by_ground(cubes, cube, most)
+  } else {
+    prove every support: Cube {
+      if supports(counts, support, cube, most) { overhangs_at_most(cubes, cube, most) }
+    } by {
+      count_has_a_way(counts, limit, cubes, support, most - step_overhang(support, cube))
+      ways.borne_by(cubes, support, cube, most)
+    }
+  }
+}
+
+// Once they've settled, no count is too high, since they've spread along every way.
+proof fn way_has_a_count(
+  counts: Counts,
+  limit: Limit?,
+  room: Set<Cube>,
+  cubes: [Cube],
+  cube: Cube,
+  most: Int,
+) {
+  require is_settled(counts, room, limit)
+    and every other in cubes { room.has(other) and other.z >= 0 }
+  require overhangs_at_most(cubes, cube, most) and permits(limit, most)
+  claim is_counted(counts, cube, most)
+  decreases (most, cube.z)
+
+  if cube.z != 0 {
+    ways.has_a_last_step(cubes, cube, most)
+    prove every support: Cube {
+      if ways.can_bear(cubes, support, cube, most) { is_counted(counts, cube, most) }
+    } by {
+      way_has_a_count(counts, limit, room, cubes, support, most - step_overhang(support, cube))
+    }
+  }
+}
+
+proof fn sound_if_restored(before: Counts, after: Counts, limit: Limit?) {
+  require is_sound(before, limit) and every cube: Cube { after.get(cube) == before.get(cube) }
+  claim is_sound(after, limit)
+
+  prove every cube, count in after { is_supported(after, cube, count) } by {
+    prove before.get(cube) == count
+    prove is_supported(before, cube, count)
+    prove every support: Cube {
+      supports(before, support, cube, count) == supports(after, support, cube, count)
+    }
+  }
+}
