@@ -127,6 +127,8 @@ fn run(options: Options) {
         <= sculpture.carve(Plan(drawings, Layout {}, options.overhang)).missing_count()
   }
 
+  claim before report.describe(_, with_planting) { with_planting == options.plan }
+
   // That same hedge is filmed, and its report is the one that's saved and printed.
   claim before render.Scene.new(filmed) {
     last report.describe(finished, _) returned _ and identical(filmed, finished)

@@ -13,6 +13,12 @@ table title(view: View) -> Str {
 }
 
 pub fn describe(sculpture: Sculpture, with_planting: Bool = false) -> Text {
+  // It ends with this very hedge's planting plan, if that's wanted.
+  claim before planting.describe(planted) { with_planting and identical(planted, sculpture) }
+  claim if with_planting {
+    last planting.describe(_) returned ending and result.ends_with(ending)
+  }
+
   hedge = sculpture.hedge
   size = hedge.size().with_noun("cube", "cubes")
   var report = "The hedge has {size}, in {hedge.piece_count().with_noun("piece", "pieces")}.\n"
