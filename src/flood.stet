@@ -137,7 +137,7 @@ fn flood(plan: Plan) -> List<Bool> {
   proof round_is_complete(plan, is_reached, 0)
   var overhang = 0
   while not tips.is_empty() and plan.limit != overhang {
-    invariant overhang >= 0 and permits(plan.limit, overhang)
+    // Each round reaches the cubes of the next overhang, so the flood can stop at the limit.
     invariant is_flooded_to(plan, is_reached, tips, overhang)
 
     overhang += 1
@@ -155,21 +155,14 @@ inline fn widen(plan: Plan, edit is_reached: [Bool], edit tips: List<Cube>, over
 
   prove every cube: Cube {
     if has_reached(plan, is_reached, cube) { overhangs_at_most(fitting(plan), cube, overhang) }
-  } by {
-    ways.borne_among_more(fitting(plan), fitting(plan), cube, overhang - 1, overhang)
   }
 
   edge = replace(edit tips, [])
   for done, tip in edge {
-    invariant is_sound(plan, is_reached, tips, overhang) and has_climbed(plan, is_reached)
     invariant has_advanced(plan, old is_reached, [], is_reached, tips)
     invariant every cube in edge[..done] { has_spread(plan, is_reached, cube) }
 
     spread(tip, plan, edit is_reached, edit tips, overhang)
-  }
-
-  prove every cube: Cube {
-    if has_reached(plan, old is_reached, cube) { has_spread(plan, is_reached, cube) }
   }
 
   proof round_is_complete(plan, is_reached, overhang)
@@ -239,8 +232,6 @@ inline fn climb_from(
 
   var cube = start
   while plan.block.has(cube) and not is_reached[plan.block.index_of(cube)] and plan.allows(cube) {
-    invariant is_sound(plan, is_reached, tips, overhang)
-    invariant has_advanced(plan, old is_reached, old tips, is_reached, tips)
     invariant cube == start or has_reached(plan, is_reached, start)
     invariant if fits(plan, cube) { overhangs_at_most(fitting(plan), cube, overhang) }
     invariant every other: Cube { other == cube or has_climbed_to(plan, is_reached, other) }

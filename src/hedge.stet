@@ -274,6 +274,12 @@ pub fn Hedge.cut_if_loose(edit self, cube: Cube) -> Bool {
     if @has(neighbor) and not @is_held_without(neighbor, lost => lost == cube) { return false }
   }
 
+  // So nothing is held by this cube alone.
+  prove every held, rank in @ranks {
+    rank == 0
+      or any other, lower in @ranks { other != cube and touches(held, other) and lower < rank }
+  }
+
   if not release(edit @overhangs, cube) { return false }
   @ranks.swap_remove(cube)
   proof roots_stay_apart(old @ranks, (old @ranks).keys(), @ranks)

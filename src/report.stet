@@ -142,9 +142,7 @@ fn hedge_without_limit(plan: Plan) -> Hedge? {
   }
 
   if plan.limit is none { return none }
-  unlimited = plan.without_limit()
-  prove every cube: Cube { fits(unlimited, cube) == fits(plan, cube) }
-  carve(unlimited).hedge
+  carve(plan.without_limit()).hedge
 }
 
 fn reason(

@@ -3,7 +3,6 @@ part proofs/standing
 
 import ./cubes { Cube, touches }
 import ./hedge { Hedge, can_hold, keeps_within, splits_no_piece }
-import ./overhang { permits }
 import ./plan { Placement, Plan, fits, fitting, lines_up }
 import ./silhouette { Square, is_in_reading_order }
 import ./trimming { Thickness, is_trim_of, keeps_thickness }

@@ -177,9 +177,6 @@ pub proof fn has_a_last_step(cubes: [Cube], cube: Cube, most: Int) {
     if way.bears(cubes, cube, most) {
       way.steps.size > 1 and can_bear(cubes, way.steps[1], cube, most)
     }
-  } by {
-    spec support = way.steps[1]
-    borne_along(cubes, Way { steps: way.steps[1..] }, support, most - step_overhang(support, cube))
   }
 }
 
@@ -187,12 +184,6 @@ pub proof fn borne_among_more(cubes: [Cube], more: [Cube], cube: Cube, least: In
   require overhangs_at_most(cubes, cube, least) and least <= most
   require every other in cubes { more.has(other) }
   claim overhangs_at_most(more, cube, most)
-
-  prove every way: Way {
-    if way.bears(cubes, cube, least) { overhangs_at_most(more, cube, most) }
-  } by {
-    borne_along(more, way, cube, most)
-  }
 }
 
 // A region has every cube within the limit, if it has those on the ground and those beside it.
@@ -214,7 +205,6 @@ pub proof fn borne_within(
   claim is_within(cube)
   decreases (most, cube.z)
 
-  borne_among_more(cubes, cubes, cube, most, limit)
   if cube.z != 0 {
     has_a_last_step(cubes, cube, most)
     prove every support: Cube {

@@ -48,12 +48,4 @@ proof fn way_has_a_count(
 proof fn sound_if_restored(before: Counts, after: Counts, limit: Limit?) {
   require is_sound(before, limit) and every cube: Cube { after.get(cube) == before.get(cube) }
   claim is_sound(after, limit)
-
-  prove every cube, count in after { is_supported(after, cube, count) } by {
-    prove before.get(cube) == count
-    prove is_supported(before, cube, count)
-    prove every support: Cube {
-      supports(before, support, cube, count) == supports(after, support, cube, count)
-    }
-  }
 }

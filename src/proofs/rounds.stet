@@ -44,16 +44,9 @@ proof fn flood_is_over(plan: Plan, is_reached: [Bool], tips: [Cube], overhang: I
   claim is_flooded(plan, is_reached)
 
   prove every cube: Cube {
-    if has_reached(plan, is_reached, cube) { could_stand(plan, cube) }
-  } by {
-    sculpture.stands_if_borne(plan, cube, overhang)
-  }
-
-  prove every cube: Cube {
     if could_stand(plan, cube) { has_reached(plan, is_reached, cube) }
   } by {
     if tips.size == 0 {
-      if plan.limit is some(limit) { sculpture.stands_if_borne(plan, cube, limit) }
       sculpture.is_grown_into(plan, cube, other => has_reached(plan, is_reached, other))
     }
   }

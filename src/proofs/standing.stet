@@ -1,16 +1,6 @@
 // Lemmas about which cubes could stand.
 part of sculpture
 
-// Whatever the limit, a cube that's borne within it could stand.
-pub proof fn stands_if_borne(plan: Plan, cube: Cube, most: Int) {
-  require overhangs_at_most(fitting(plan), cube, most) and permits(plan.limit, most)
-  claim could_stand(plan, cube) and could_reach_ground(plan, cube)
-
-  if plan.limit is some(limit) {
-    ways.borne_among_more(fitting(plan), fitting(plan), cube, most, limit)
-  }
-}
-
 // A region has every cube that could reach the ground, if it has those that fit on the ground or
 // beside it.
 pub proof fn is_grown_into(plan: Plan, cube: Cube, is_within: fn(Cube) -> Bool) {
