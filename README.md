@@ -40,6 +40,8 @@ just the report, which lists each square that couldn't be supplied:
 | `--shift SQUARES` | 4 | How far the front and the side may sink into the ground, and the top may slide |
 | `--no-mirror` | | Keeps every drawing the right way round, as for lettering |
 | `--thickness CUBES` | 1 | The fewest cubes that trimming leaves behind a square. More makes a fuller hedge |
+| `--overhang CUBES` | no limit | The most that any cube may overhang, which can be 0 |
+| `--plan` | | Adds a planting plan to the end of the report |
 | `--size PIXELS` | 400 | A frame's width and height |
 | `--turn FRAMES` | 18 | The frames in a quarter turn |
 | `--pause FRAMES` | 12 | The frames that each reveal is held for |
@@ -47,7 +49,51 @@ just the report, which lists each square that couldn't be supplied:
 It exits with 0 even if squares are missing, with 2 for a bad drawing or option, with 3 if the
 output can't be written, and with 141 if a pipe's reader goes away. On four cores, the samples take
 about 2 seconds and make up to 60 MB of frames. Drawings four times as wide and high take about 7
-seconds, or 15 with `--thickness 16`.
+seconds, even with `--thickness 16`, or about 30 with a low `--overhang`. That rules out fewer
+layouts early, so with it, `--shift 16` takes the three samples about 20 seconds.
+
+## A hedge that can be grown
+
+To find a cube's overhang, follow a way to it from any cube on the ground, face to face through the
+finished hedge. A step straight up counts 0, and a step sideways or down counts 1. Its overhang is
+the lowest count of any such way. With no limit, the rabbit and the teapot get an overhang of 35,
+but `--overhang 12` still shows every square.
+
+Under a limit, the layout with the fewest squares missing within it wins, and trimming keeps any
+cube without which another would exceed it. Where only the limit keeps a square from being supplied,
+the report says that "its cubes would overhang too far".
+
+`--plan` says where the cubes are, with or without a limit, and never changes the hedge:
+
+    $ printf '###\n#..\n#..\n' > front.txt
+    $ printf '.#\n##\n#.\n' > side.txt
+    $ out/hedge front.txt side.txt --plan
+    The hedge has 6 cubes, in 1 piece.
+
+    Front: 0 of 5 squares missing
+
+    Side: 0 of 4 squares missing
+
+    Plan: 3 wide, 2 deep, 3 high
+      It needs 1 plant. Its longest overhang is 3.
+
+    Layer 1: 1 cube
+        ...
+        #..
+
+    Layer 2: 2 cubes
+        o..
+        #..
+
+    Layer 3: 3 cubes
+        #oo
+        ...
+
+The plan is as wide as the front drawing and as deep as the side one is wide, and its layers go from
+the ground up to the highest cube. Each is seen from above, with the front at the bottom, as the
+hedge stands after all moves. `#` is a cube on the ground or directly on another, `o` is any other
+cube, and `.` is empty. Each cube on the ground is one plant. With no cubes, it's just the line
+"Plan: nothing to plant".
 
 ## What's proved
 
@@ -57,32 +103,39 @@ These hold for any drawings and options, in every run that finishes.
 - No cube shows outside any silhouette from its viewing direction, wherever that has been shifted or
   mirrored to.
 - No cube floats. Each has a way to the ground through cubes that meet face to face.
-- A square is missing only if no cube could supply it in the chosen layout. Every way from such a
-  cube to the ground, however long, would show outside a silhouette.
+- No cube overhangs by more than `--overhang`, counting only ways through the trimmed hedge.
+- A square is missing only if no cube could supply it in the chosen layout. Every way to such a cube
+  from the ground, however long, would show outside a silhouette or count more than `--overhang`.
 - Trimming adds no cube, never removes the last cube supplying a square, and leaves at least
   `--thickness` cubes behind each square, or all that it had. What's left of each piece is still
-  joined. That it removes anything at all is only tested.
+  joined. Under a limit, what it had is the cubes within the limit. That it removes anything at all
+  is only tested.
 
 **The layout**
 - Each drawing is carved in its own view, with the layout's moves and no others, and those keep
   within `--shift` and `--no-mirror`.
-- The finished hedge has no more squares missing than the drawings as given would.
-- No layout within those options leaves fewer squares missing, and ties are broken as NOTES.md says.
-  This leaves out layouts that bury a whole drawing, or that mirror one when there's no top. That
-  those can't do better is only tested. The top itself is never mirrored.
+- The finished hedge has no more squares missing than the drawings as given would, under the same
+  `--overhang`.
+- No layout within those options leaves fewer squares missing under that limit, and ties are broken
+  as NOTES.md says. This leaves out layouts that bury a whole drawing, or that mirror one when
+  there's no top. That those can't do better is only tested. The top itself is never mirrored.
 
 **The report**
 - The squares that are found to be missing are exactly those that no cube supplies, each once.
 - The reason that's found for each is true, the moves that are found for a drawing are the ones that
   were made, and the count of pieces is right.
-- These proofs stop at the values. Putting them into words and lines is only tested.
+- The plan's layers have the right mark for each of the hedge's cubes, and `.` everywhere else. They
+  end at the highest cube. The longest overhang that's found for a set of cubes is exact.
+- These proofs stop at the values. Putting them into words and lines is only tested, and so are the
+  plan's width and depth and its counts of plants and cubes.
 
 **The command**
 - A text is accepted as a drawing just if it has a `#`, and only `#`, `.` and spaces in its lines,
   after any byte-order mark. Its squares are then exactly its `#`s, and its margins don't count.
 - The hedge that's reported comes from the named files in their order, and from `--shift`,
-  `--no-mirror` and `--thickness`. The report that's printed is the one that's saved, and the scene
-  that's passed on to be filmed has exactly that hedge's cubes.
+  `--no-mirror`, `--thickness` and `--overhang`. The report that's printed is the one that's saved,
+  and with `--plan` it ends with that hedge's plan. The scene that's passed on to be filmed has
+  exactly that hedge's cubes.
 - A run removes a file only after it has locked the output folder, and only if the file is in it and
   has the name of a frame or the report. It writes only after that too, and over no file but the
   report. Telling those names from others, and holding the lock to the end, are only tested.
@@ -99,8 +152,11 @@ giving a plain loop's result.
 - The report's text. A test reads the moves from the printed report, makes them in a slow model that
   shares no code with the program, and expects the same counts, marked drawings, squares and
   reasons.
-- Trimming leaves no single cube that could still go. It doesn't look for the smallest possible
-  hedge. Its work for each cube stays small, in a few shapes and thicknesses.
+- The plan's text, and that `--plan` changes nothing else. A script plants the samples from their
+  printed plans, at many limits, and measures their overhangs and views.
+- Trimming leaves no single cube that could still go, with or without a limit. It doesn't look for
+  the smallest possible hedge. With no limit, its work for each cube stays small, in a few shapes
+  and thicknesses. Under a limit, only the samples are timed.
 - The frames show the hedge truly. A script reads the saved reveals back, and checks that their
   green squares are those of the drawings, less those in the report.
 - A drawing is never replaced by the output, and runs into one folder don't mix their frames. After

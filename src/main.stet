@@ -23,7 +23,7 @@ data Options {
   shift: search.Reach = 4,            // the farthest that a silhouette may be shifted
   no_mirror: Bool,                    // don't mirror a silhouette, as for lettering
   thickness: trimming.Thickness = 1,  // the cubes that trimming leaves behind each square
-  overhang: Limit?,                   // the most steps sideways or down from the ground to a cube
+  overhang: Limit?,                   // limit the steps sideways or down from the ground to a cube
   plan: Bool,                         // add a planting plan to the report, layer by layer
   size: render.Side = 400,            // the width and height of a frame
   turn: FrameCount = 18,              // the frames in a quarter turn
