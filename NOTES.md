@@ -1,23 +1,25 @@
 # Notes
 
 ## Open questions
-- **Does a layer's number take a comma?** The report's amounts do, and its rows and columns don't.
-  So the plan says "1,000 high", but "Layer 1000".
+None.
 
 ## Rules that must always hold
 1. No cube shows outside any silhouette from its viewing direction.
 2. No cube floats. Each is joined to the ground by cubes that meet face to face.
 3. Trimming never removes the last cube supplying a silhouette square.
 4. The reported missing squares are exactly those absent from the finished views.
-5. A square is only missing if no cube could supply it without breaking rule 1, 2 or 9.
+5. A square is only missing if no cube could supply it without breaking rule 1, 2, 9 or 11.
 6. Shifting and mirroring never leave more squares missing than the drawings as given, under the
-   same `--overhang`.
+   same `--overhang` and `--height`.
 7. The moves in the report are the ones that were made, and `--shift` and `--no-mirror` allow them.
 8. Trimming splits no piece, and leaves at least `--thickness` cubes behind each square, or all that
-   it had. What the hedge had is its cubes within `--overhang`.
+   it had. What the hedge had is its cubes that can stand within `--overhang` and `--height`.
 9. No cube of the finished, trimmed hedge overhangs by more than `--overhang`.
 10. The planting plan shows exactly the cubes of the hedge that's reported and filmed, and `--plan`
     never changes the hedge.
+11. No cube of the finished hedge is above `--height`.
+12. A `--height` that's at least as tall as both the front and the side changes no report, plan or
+    frame.
 
 ## Other rules
 - A drawing's blank margins are ignored, and drawings are never scaled. If the front and the side
@@ -30,8 +32,15 @@
 - Among layouts with equally few missing squares, the fewest mirrorings win, then the least sinking,
   and then the shortest shift of the top.
 - A square's cubes "would overhang too far" if one of them could stand in the chosen layout, were
-  there no limit. If none could, the reason is the one that it would have with no limit.
-- `--overhang`, like `--thickness`, refuses a number that's too large for a signed 64-bit integer.
+  there no `--overhang` but the same `--height`. If none could, the reason is the one that it would
+  have with no `--overhang`.
+- A square's cubes "would be too high" if some could show it without spoiling another view, and all
+  of those are above `--height`. That comes ahead of floating and overhanging.
+- Nothing above `--height` holds a cube up. So one below it "would float" if its every way to the
+  ground goes above it.
+- `--overhang` and `--height`, like `--thickness`, refuse a number that's too large for a signed
+  64-bit integer.
+- Amounts take a comma, as in "1,000 high". The numbers of rows, columns and layers don't.
 - The same drawings and options always give the same hedge and frames.
 - If no cube can stand, the turntable is empty and every square is reported.
 - A run removes only report.txt and files named frame-NNNN.ppm, and refuses to start saving if one
