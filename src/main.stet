@@ -98,7 +98,7 @@ fn run(options: Options) {
   }
 
   claim before report.describe(finished, _) {
-    last search.best_plan(_, reach, may_mirror, _) returned best
+    last search.best_plan(_, reach, may_mirror, _, _) returned best
       and (reach == options.shift and may_mirror != options.no_mirror)
       and identical(finished.plan, best)
       and finished.plan.limit == options.overhang
@@ -121,7 +121,7 @@ fn run(options: Options) {
   // No more squares are missing from it than if the drawings had been carved as given, under the
   // same limit.
   claim before report.describe(finished, _) {
-    last search.best_plan(drawings, _, _, _) returned _
+    last search.best_plan(drawings, _, _, _, _) returned _
       and is_plan_for(finished.plan, drawings)
       and finished.missing_count()
         <= sculpture.carve(Plan(drawings, Layout {}, options.overhang)).missing_count()

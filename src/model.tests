@@ -132,7 +132,17 @@ pub fn fitting(stencils: [Stencil]) -> Set<Place> {
   places
 }
 
-pub fn carved(stencils: [Stencil], limit: Int?) -> Set<Place> { standing(fitting(stencils), limit) }
+// Heights that can clip a sketch.
+pub type SmallHeight = Int where 1 <= it <= 3
+
+// Keeps that many layers above the ground.
+fn clipped(places: Set<Place>, max_height: Int?) -> Set<Place> {
+  places.filter(place => max_height is not some(layers) or place.2 + 1 <= layers)
+}
+
+pub fn carved(stencils: [Stencil], limit: Int?, max_height: Int?) -> Set<Place> {
+  standing(clipped(fitting(stencils), max_height), limit)
+}
 
 // Returns the (row, column) of each mark that no cube is seen in.
 pub fn missing(places: Set<Place>, view: Int, stencil: Stencil) -> List<(Int, Int)> {
@@ -144,7 +154,7 @@ pub fn missing(places: Set<Place>, view: Int, stencil: Stencil) -> List<(Int, In
 pub fn findings(stencils: [Stencil], view: Int, limit: Int?) -> (List<Text>, Int) {
   stencil = stencils[view]
   drawn = marks(stencil.drawing)
-  lost = missing(carved(stencils, limit), view, stencil)
+  lost = missing(carved(stencils, limit, none), view, stencil)
   if lost.is_empty() { return ([], 0) }
 
   var lines = List<Text>()
@@ -160,7 +170,7 @@ pub fn findings(stencils: [Stencil], view: Int, limit: Int?) -> (List<Text>, Int
   }
 
   blocked = missing(fitting(stencils), view, stencil)
-  floating = missing(carved(stencils, none), view, stencil)
+  floating = missing(carved(stencils, none, none), view, stencil)
   for mark in lost {
     why = if view < 2 and stencil.position(mark).1 < 0 {
       "it's below the ground"

@@ -71,19 +71,28 @@ pub data Layout {
   top_shift: Spot = Spot { across: 0, up: 0 },
 }
 
+// The most layers that the hedge may have. Where it's optional, none means any number.
+pub type Height = Int where it >= 1
+
+// The first layer has a z of 0.
+pub spec fn is_too_high(cube: Cube, max_height: Height?) -> Bool {
+  max_height is some(layers) and cube.z >= layers
+}
+
 pub type Plan {
   pub readonly layout: Layout,
   pub readonly block: Block,
   pub readonly placements: List<Placement>,
   pub readonly limit: Limit?,
+  pub readonly max_height: Height?,
 }
   // The silhouettes are where the layout says.
   claim follows(@placements, @layout)
 
-  // The block cuts off nothing that's above the ground.
+  // Above the ground, the block cuts off just what's too high.
   claim every cube: Cube {
     if cube.z >= 0 and is_inside(@placements[0], cube) and is_inside(@placements[1], cube) {
-      @block.has(cube)
+      @block.has(cube) == not is_too_high(cube, @max_height)
     }
   }
 
@@ -126,15 +135,18 @@ pub spec fn is_plan_for(plan: Plan, drawings: Drawings) -> Bool {
     and (drawings.top is none or drawings.top == placed[2].silhouette)
 }
 
-pub fn Plan.new(drawings: Drawings, layout: Layout = Layout {}, limit: Limit? = none) -> Plan {
+pub fn Plan.new(
+  drawings: Drawings,
+  layout: Layout = Layout {},
+  limit: Limit? = none,
+  max_height: Height? = none,
+) -> Plan {
   claim is_plan_for(result, drawings) and result.layout == layout and result.limit == limit
+  claim result.max_height == max_height
 
   Drawings { front, side, top } = drawings
-  block = Block {
-    width: front.width(),
-    depth: side.width(),
-    height: max(min(front.height() - layout.front_sink, side.height() - layout.side_sink), 0),
-  }
+  var block = unclipped_block(front, side, layout)
+  if max_height is some(layers) { block.height = min(block.height, layers) }
 
   var placements: List<Placement> = [
     upright(:front, front, layout.front_sink, layout.is_front_mirrored),
@@ -150,7 +162,15 @@ pub fn Plan.new(drawings: Drawings, layout: Layout = Layout {}, limit: Limit? = 
     placements.push(Placement { view: :top, silhouette, corner, is_mirrored: false })
   }
 
-  Plan { layout, block, placements, limit }
+  Plan { layout, block, placements, limit, max_height }
+}
+
+fn unclipped_block(front: Silhouette, side: Silhouette, layout: Layout) -> Block {
+  Block {
+    width: front.width(),
+    depth: side.width(),
+    height: max(min(front.height() - layout.front_sink, side.height() - layout.side_sink), 0),
+  }
 }
 
 pub fn Plan.without_limit(self) -> Plan { Plan { ..self, limit: none } }
@@ -160,8 +180,12 @@ fn upright(view: View, take silhouette: Silhouette, sink: Size, is_mirrored: Boo
 }
 
 // Whether the cube is above the ground, and shows outside no silhouette.
-pub spec fn fits(plan: Plan, cube: Cube) -> Bool {
+pub spec fn suits_every_view(plan: Plan, cube: Cube) -> Bool {
   cube.z >= 0 and every placement in plan.placements { is_inside(placement, cube) }
+}
+
+pub spec fn fits(plan: Plan, cube: Cube) -> Bool {
+  suits_every_view(plan, cube) and not is_too_high(cube, plan.max_height)
 }
 
 // The cubes that fit, as a list for claims.
@@ -179,7 +203,7 @@ pub fn Plan.allows(self, cube: Cube) -> Bool {
   @block.has(cube) and @placements.all(placement => placement.covers(cube))
 }
 
-// Whether the other silhouettes rule out every cube that could supply this square.
+// Whether the other silhouettes and the height rule out every cube that could supply this square.
 pub fn Plan.has_conflict(self, placement: Placement, square: Square) -> Bool {
   claim result == not any cube: Cube { fits(self, cube) and lines_up(placement, cube, square) }
 

@@ -25,3 +25,10 @@ test "a silhouette can be mirrored, sunk or shifted" {
   shifted = Layout { top_shift: Spot { across: 2, up: -1 } }
   expect Plan(three("#####", "###", "#"), shifted).allowed_cubes() == cubes_at([(4, 0, 0)])
 }
+
+test "the height counts layers from the ground, however far a drawing has sunk" {
+  drawings = two("#../.#./..#", "#/#/#")
+  expect Plan(drawings, max_height: 2).allowed_cubes() == cubes_at([(2, 0, 0), (1, 0, 1)])
+  expect Plan(drawings, Layout { front_sink: 1 }, max_height: 1).allowed_cubes()
+    == cubes_at([(1, 0, 0)])
+}

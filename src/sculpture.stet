@@ -9,7 +9,7 @@ import ./trimming { Thickness, is_trim_of, keeps_thickness }
 import ./ways { Way, overhangs_at_most }
 
 pub type Sculpture { pub readonly plan: Plan, pub readonly hedge: Hedge }
-  // No cube shows outside any silhouette.
+  // No cube shows outside any silhouette, or is too high.
   claim every cube: Cube {
     if @hedge.has(cube) { fits(@plan, cube) }
   }
@@ -31,14 +31,13 @@ pub spec fn could_supply(plan: Plan, placement: Placement, square: Square) -> Bo
   }
 }
 
-// Whether the cube has a way to the ground that shows outside no silhouette, and keeps to the
-// limit.
+// Whether the cube has a way to the ground through cubes that fit, which keeps to the limit.
 pub spec fn could_stand(plan: Plan, cube: Cube) -> Bool {
   limit = plan.limit else return could_reach_ground(plan, cube)
   overhangs_at_most(fitting(plan), cube, limit)
 }
 
-// Whether any way at all leads from the cube to the ground without showing outside a silhouette.
+// Whether any way at all leads from the cube to the ground through cubes that fit.
 pub spec fn could_reach_ground(plan: Plan, cube: Cube) -> Bool {
   any way: Way {
     way.grounds(cube) and every step in way.steps { fits(plan, step) }
@@ -57,7 +56,7 @@ pub spec fn fewest_missing_from(plan: Plan, placement: Placement) -> Int {
 pub fn carve(take plan: Plan) -> Sculpture {
   claim result.plan == old plan
 
-  // Nothing is cut away unless it would show outside a silhouette, float or exceed the limit.
+  // Nothing is cut away unless it doesn't fit, or would float or exceed the limit.
   claim every cube: Cube { result.hedge.has(cube) == could_stand(old plan, cube) }
   claim if (old plan).limit is none {
     every cube: Cube {

@@ -1,4 +1,4 @@
-import ./model { Sketch, SmallLimit }
+import ./model { Sketch, SmallHeight, SmallLimit }
 import ./samples { Nudge, drawings_of, places_of, stencils_of, texts_of, two }
 
 test "the cubes and the missing squares match the model" (
@@ -7,12 +7,14 @@ test "the cubes and the missing squares match the model" (
   top: Sketch?,
   nudge: Nudge,
   most: SmallLimit,
+  layers: SmallHeight,
 ) {
   limit: SmallLimit? = each(none, most)
+  max_height: SmallHeight? = each(none, layers)
   texts = texts_of(front, side, top) else return
-  sculpture = carve(Plan(drawings_of(texts), nudge.layout(), limit))
+  sculpture = carve(Plan(drawings_of(texts), nudge.layout(), limit, max_height))
   stencils = stencils_of(sculpture.plan, texts)
-  expected = model.carved(stencils, limit)
+  expected = model.carved(stencils, limit, max_height)
   expect places_of(sculpture.hedge) == expected
   for view, placement in sculpture.plan.placements {
     missing = missing_squares(sculpture.hedge, placement)

@@ -3,7 +3,7 @@ import parallel
 import ./cubes { Spot }
 import ./flood { quick_missing_count }
 import ./overhang { Limit }
-import ./plan { Drawings, Layout, Plan, is_plan_for }
+import ./plan { Drawings, Height, Layout, Plan, is_plan_for }
 import ./sculpture { carve, could_supply, fewest_missing, fewest_missing_from }
 
 // The farthest that a silhouette may be shifted. The number of layouts grows with its fourth power.
@@ -41,32 +41,47 @@ spec fn size_of_change(layout: Layout) -> (Int, Int, Int) {
 }
 
 // Of the layouts that are equally good, this picks the one that changes the least.
-pub fn best_plan(drawings: Drawings, reach: Reach, may_mirror: Bool, limit: Limit? = none) -> Plan {
+pub fn best_plan(
+  drawings: Drawings,
+  reach: Reach,
+  may_mirror: Bool,
+  limit: Limit? = none,
+  max_height: Height? = none,
+) -> Plan {
   claim is_plan_for(result, drawings) and is_allowed(result.layout, reach, may_mirror)
-  claim result.limit == limit
-  claim carve(result).missing_count() <= carve(Plan(drawings, Layout {}, limit)).missing_count()
+  claim result.limit == limit and result.max_height == max_height
+  claim carve(result).missing_count()
+    <= carve(Plan(drawings, Layout {}, limit, max_height)).missing_count()
   claim every layout: Layout {
     if is_allowed(layout, reach, may_mirror) and is_worth_trying(layout, drawings) {
-      not is_better(Plan(drawings, layout, limit), result)
+      not is_better(Plan(drawings, layout, limit, max_height), result)
     }
   }
 
-  as_drawn = Plan(drawings, Layout {}, limit)
+  as_drawn = Plan(drawings, Layout {}, limit, max_height)
   to_beat = carve(as_drawn).missing_count()
   if to_beat == 0 { return as_drawn }
 
   candidates = layouts(drawings, reach, may_mirror)
-  scores = parallel.map(candidates, layout => score_of(drawings, layout, limit, to_beat))
+  scores =
+    parallel.map(candidates, layout => score_of(drawings, layout, limit, max_height, to_beat))
   winner = scores.find_min_by(score => score) else panic("there's always the layout as drawn")
-  best = Plan(drawings, candidates[winner], limit)
+  best = Plan(drawings, candidates[winner], limit, max_height)
   if carve(best).missing_count() < to_beat { best } else { as_drawn }
 }
 
 // Returns the number of missing squares, or else `to_beat` if it's sure to be no fewer.
-fn score_of(drawings: Drawings, layout: Layout, limit: Limit?, to_beat: Int) -> Int {
-  claim min(result, to_beat) == min(fewest_missing(Plan(drawings, layout, limit)), to_beat)
+fn score_of(
+  drawings: Drawings,
+  layout: Layout,
+  limit: Limit?,
+  max_height: Height?,
+  to_beat: Int,
+) -> Int {
+  claim min(result, to_beat)
+    == min(fewest_missing(Plan(drawings, layout, limit, max_height)), to_beat)
 
-  plan = Plan(drawings, layout, limit)
+  plan = Plan(drawings, layout, limit, max_height)
 
   // A square in conflict is sure to be missing, which rules out most layouts quickly.
   if has_conflicts(plan, at_least: to_beat) { to_beat } else { quick_missing_count(plan) }

@@ -1,4 +1,4 @@
-import ./model { Sketch, SmallLimit, Stencil }
+import ./model { Sketch, SmallHeight, SmallLimit, Stencil }
 import ./samples { Nudge, drawings_of, stencils_of, texts_of, three, two }
 
 test "drawings that already fit are left as they are" {
@@ -19,6 +19,13 @@ test "a drawing is sunk if its foot is a smaller loss than its overhangs" {
   drawings = two("#####/#####/..#..", "#/#/#")
   expect best_plan(drawings, 4, true, limit: 1).layout == Layout { front_sink: 1 }
   expect best_plan(drawings, 4, true, limit: 2).layout == Layout {}
+}
+
+test "a drawing is sunk to bring a wide crown under the height, if that's within reach" {
+  drawings = two("#####/..#../..#../..#..", "#/#/#/#")
+  expect best_plan(drawings, 4, true, max_height: 4).layout == Layout {}
+  expect best_plan(drawings, 4, true, max_height: 2).layout == Layout { front_sink: 2 }
+  expect best_plan(drawings, 1, true, max_height: 2).layout == Layout {}
 }
 
 test "a drawing is mirrored if that helps, unless that's forbidden" {
@@ -57,14 +64,15 @@ test "the quick count is the same as carving's" (
   top: Sketch?,
   nudge: Nudge,
   most: SmallLimit,
+  layers: SmallHeight,
 ) {
   texts = texts_of(front, side, top) else return
-  plan = Plan(drawings_of(texts), nudge.layout(), each(none, most))
+  plan = Plan(drawings_of(texts), nudge.layout(), each(none, most), each(none, layers))
   expect quick_missing_count(plan) == carve(plan).missing_count()
 }
 
-fn model_missing_count(stencils: [Stencil], limit: Limit?) -> Int {
-  places = model.carved(stencils, limit)
+fn model_missing_count(stencils: [Stencil], limit: Limit?, max_height: Height?) -> Int {
+  places = model.carved(stencils, limit, max_height)
   var count = 0
   for view, stencil in stencils { count += model.missing(places, view, stencil).size }
   count
@@ -75,13 +83,16 @@ test "no layout within reach does better in the model" (
   side: Sketch,
   top: Sketch?,
   most: SmallLimit,
+  layers: SmallHeight,
 ) {
   limit: Limit? = each(none, most)
+  max_height: Height? = each(none, layers)
   texts = texts_of(front, side, top) else return
   drawings = drawings_of(texts)
-  found = model_missing_count(stencils_of(best_plan(drawings, 1, true, limit), texts), limit)
+  best = best_plan(drawings, 1, true, limit, max_height)
+  found = model_missing_count(stencils_of(best, texts), limit, max_height)
   as_drawn = stencils_of(Plan(drawings), texts)
-  var fewest = model_missing_count(as_drawn, limit)
+  var fewest = model_missing_count(as_drawn, limit, max_height)
 
   // The four low bits are the sinks and the mirrorings, and the rest is the top's shift.
   for choice in 0..if top is none { 16 } else { 16 * 9 } {
@@ -96,7 +107,7 @@ test "no layout within reach does better in the model" (
       stencils[2].up += choice / 48 - 1
     }
 
-    fewest = min(fewest, model_missing_count(stencils, limit))
+    fewest = min(fewest, model_missing_count(stencils, limit, max_height))
   }
 
   expect found == fewest

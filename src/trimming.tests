@@ -1,11 +1,12 @@
 import sim
-import ./model { Sketch, SmallLimit }
+import ./model { Sketch, SmallHeight, SmallLimit }
 import ./overhang { Limit }
+import ./plan { Height }
 import ./samples { drawings_of, places_of, texts_of }
 import ./sculpture { carve }
 
-fn check_trimming(texts: [Text], thickness: Thickness, limit: Limit?) {
-  plan = Plan(drawings_of(texts), limit: limit)
+fn check_trimming(texts: [Text], thickness: Thickness, limit: Limit?, max_height: Height?) {
+  plan = Plan(drawings_of(texts), limit: limit, max_height: max_height)
   var hedge = carve(plan).hedge
   before = places_of(hedge)
   trim(edit hedge, plan, thickness)
@@ -42,11 +43,13 @@ test "trimming takes all the surplus and nothing else" (
   top: Sketch?,
   is_thick: Bool,
   limit: SmallLimit,
+  layers: SmallHeight,
 ) {
   texts = texts_of(front, side, top) else return
   thickness = if is_thick { 2 } else { 1 }
-  check_trimming(texts, thickness, none)
-  check_trimming(texts, thickness, limit)
+  max_height: Height? = each(none, layers)
+  check_trimming(texts, thickness, none, max_height)
+  check_trimming(texts, thickness, limit, max_height)
 }
 
 test "so it does in a larger hedge, which is full of holes and loops" {
@@ -57,7 +60,7 @@ test "so it does in a larger hedge, which is full of holes and loops" {
       .join("\n")
   })
 
-  check_trimming(texts, 1, each(none, 0, 1, 2, 4))
+  check_trimming(texts, 1, each(none, 0, 1, 2, 4), each(none, 4))
 }
 
 type Pattern = solid | posts | lattice | speckled
