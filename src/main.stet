@@ -5,7 +5,7 @@ import system
 import ./hedge { keeps_within, splits_no_piece }
 import ./output
 import ./overhang { Limit }
-import ./plan { Drawings, Layout, Plan, is_plan_for }
+import ./plan { Drawings, Height, Layout, Plan, is_plan_for }
 import ./render
 import ./report
 import ./sculpture { Sculpture }
@@ -24,6 +24,7 @@ data Options {
   no_mirror: Bool,                    // don't mirror a silhouette, as for lettering
   thickness: trimming.Thickness = 1,  // the cubes that trimming leaves behind each square
   overhang: Limit?,                   // limit the steps sideways or down from the ground to a cube
+  height: Height?,                    // clip the hedge flat at this many layers above the ground
   plan: Bool,                         // add a planting plan to the report, layer by layer
   size: render.Side = 400,            // the width and height of a frame
   turn: FrameCount = 18,              // the frames in a quarter turn
@@ -38,6 +39,7 @@ Options is cli.Cli {
   shift as "--shift SQUARES",
   thickness as "--thickness CUBES",
   overhang as "--overhang CUBES",
+  height as "--height CUBES",
   size as "--size PIXELS",
   turn as "--turn FRAMES",
   pause as "--pause FRAMES"
@@ -102,6 +104,7 @@ fn run(options: Options) {
       and (reach == options.shift and may_mirror != options.no_mirror)
       and identical(finished.plan, best)
       and finished.plan.limit == options.overhang
+      and finished.plan.max_height == options.height
       and search.is_allowed(finished.plan.layout, options.shift, not options.no_mirror)
   }
 
@@ -119,12 +122,13 @@ fn run(options: Options) {
   }
 
   // No more squares are missing from it than if the drawings had been carved as given, under the
-  // same limit.
+  // same limit and height.
   claim before report.describe(finished, _) {
     last search.best_plan(drawings, _, _, _, _) returned _
       and is_plan_for(finished.plan, drawings)
       and finished.missing_count()
-        <= sculpture.carve(Plan(drawings, Layout {}, options.overhang)).missing_count()
+        <= sculpture.carve(Plan(drawings, Layout {}, options.overhang, options.height))
+          .missing_count()
   }
 
   claim before report.describe(_, with_planting) { with_planting == options.plan }
@@ -160,7 +164,13 @@ fn run(options: Options) {
     top: if options.top is some(file) { read_silhouette(file) } else { none },
   }
 
-  chosen = search.best_plan(drawings, options.shift, not options.no_mirror, options.overhang)
+  chosen = search.best_plan(
+    drawings,
+    options.shift,
+    not options.no_mirror,
+    options.overhang,
+    options.height,
+  )
   var finished = sculpture.carve(chosen)
   finished.trim(options.thickness)
   summary = report.describe(finished, options.plan)

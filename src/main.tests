@@ -4,7 +4,7 @@ import server/scenarios {
   CommandResult, check_concurrent, read_file, read_file_bytes, run_command, start_command,
   write_file,
 }
-import ./model { Moves, Sketch, SmallLimit }
+import ./model { Moves, Sketch, SmallHeight, SmallLimit }
 import ./samples { texts_of }
 
 fn with_drawings(scene: fn()) {
@@ -87,12 +87,13 @@ fn moves_in(section: Str) -> Moves {
   moves
 }
 
-fn check_report(texts: [Text], reach: Int, may_mirror: Bool, limit: Int?) {
+fn check_report(texts: [Text], reach: Int, may_mirror: Bool, limit: Int?, max_height: Int?) {
   with_drawings(() => {
     titles = ["Front", "Side", "Top"][..texts.size].map(title => "{title}")
     for view, text in texts { write_file(titles[view], text) }
     var options = "--shift {reach}" + if may_mirror { "" } else { " --no-mirror" }
     if limit is some(most) { options += " --overhang {most}" }
+    if max_height is some(layers) { options += " --height {layers}" }
     printed = run_command("{titles.join(" ")} {options}").stdout
     sections = printed.split_text("\n\n").list()[1..].map(section => "{section}")
     expect sections.size == texts.size
@@ -103,7 +104,7 @@ fn check_report(texts: [Text], reach: Int, may_mirror: Bool, limit: Int?) {
       expect max(moves[view].right.abs(), moves[view].up.abs()) <= reach
       expect may_mirror or not moves[view].is_mirrored
 
-      (findings, lost) = model.findings(stencils, view, limit)
+      (findings, lost) = model.findings(stencils, view, limit, max_height)
       total = model.marks(texts[view]).size.with_noun("square", "squares")
       lines = section.lines().map(line => "{line}")
       expect lines[0] == "{titles[view]}: {lost} of {total} missing"
@@ -121,14 +122,15 @@ test "whoever makes the report's moves by hand finds just the squares that it li
   reach: SmallReach,
   may_mirror: Bool,
   limit: SmallLimit,
+  layers: SmallHeight,
 ) with scenarios {
   texts = texts_of(front, side, top) else return
-  check_report(texts, reach, may_mirror, each(none, limit))
+  check_report(texts, reach, may_mirror, each(none, limit), each(none, layers))
 }
 
 test "the report lists every missing square, even if there are hundreds" with scenarios {
   row = "#".repeat(18) + "\n"
-  check_report([row.repeat(14) + "\n" + row, row.repeat(16)], 0, false, none)
+  check_report([row.repeat(14) + "\n" + row, row.repeat(16)], 0, false, none, none)
 }
 
 // A / separates a drawing's rows.
@@ -344,6 +346,217 @@ test "with a limit of 0, every cube stands over the ground" with scenarios {
   )
 }
 
+test "the height clips the hedge and its plan, and the lost squares have their own reason"
+    with scenarios {
+  check_printed(
+    [".#./###/###", "#/#/#"],
+    "--height 2 --plan",
+    """
+      The hedge has 6 cubes, in 1 piece.
+
+      Front: 1 of 7 squares missing
+          .?.
+          ###
+          ###
+        row 1, column 2: its cubes would be too high
+
+      Side: 1 of 3 squares missing
+          ?
+          #
+          #
+        row 1, column 1: its cubes would be too high
+
+      Plan: 3 wide, 1 deep, 2 high
+        It needs 3 plants. Its longest overhang is 0.
+
+      Layer 1: 3 cubes
+          ###
+
+      Layer 2: 3 cubes
+          ###
+
+      """,
+  )
+}
+
+test "the layout is chosen at the height" with scenarios {
+  check_printed(
+    ["###/.#./.#.", "#/#/#"],
+    "--height 2 --plan",
+    """
+      The hedge has 4 cubes, in 1 piece.
+
+      Front: 1 of 5 squares missing
+        It's sunk 1 row into the ground.
+          ###
+          .#.
+          .?.
+        row 3, column 2: it's below the ground
+
+      Side: 1 of 3 squares missing
+          ?
+          #
+          #
+        row 1, column 1: its cubes would spoil another view
+
+      Plan: 3 wide, 1 deep, 2 high
+        It needs 1 plant. Its longest overhang is 1.
+
+      Layer 1: 1 cube
+          .#.
+
+      Layer 2: 3 cubes
+          o#o
+
+      """,
+  )
+}
+
+test "a square of the top can be too high" with scenarios {
+  check_printed(
+    ["###/.#./.#.", "#/#/#", "###"],
+    "--height 2 --shift 0",
+    """
+      The hedge has 2 cubes, in 1 piece.
+
+      Front: 3 of 5 squares missing
+          ???
+          .#.
+          .#.
+        row 1, column 1: its cubes would be too high
+        row 1, column 2: its cubes would be too high
+        row 1, column 3: its cubes would be too high
+
+      Side: 1 of 3 squares missing
+          ?
+          #
+          #
+        row 1, column 1: its cubes would be too high
+
+      Top: 2 of 3 squares missing
+          ?#?
+        row 1, column 1: its cubes would be too high
+        row 1, column 3: its cubes would be too high
+
+      """,
+  )
+}
+
+test "a cube may be in the last layer that the height allows" with scenarios {
+  check_printed(
+    ["###/.#./.#.", "#/#/#"],
+    "--height 3 --plan",
+    """
+      The hedge has 5 cubes, in 1 piece.
+
+      Front: 0 of 5 squares missing
+
+      Side: 0 of 3 squares missing
+
+      Plan: 3 wide, 1 deep, 3 high
+        It needs 1 plant. Its longest overhang is 1.
+
+      Layer 1: 1 cube
+          .#.
+
+      Layer 2: 1 cube
+          .#.
+
+      Layer 3: 3 cubes
+          o#o
+
+      """,
+  )
+}
+
+test "too high comes after spoiling a view, and ahead of floating" with scenarios {
+  check_printed(
+    ["#../..#/#../###", "#/#/#"],
+    "--height 1 --shift 0",
+    """
+      The hedge has 3 cubes, in 1 piece.
+
+      Front: 3 of 6 squares missing
+          ?..
+          ..?
+          ?..
+          ###
+        row 1, column 1: its cubes would spoil another view
+        row 2, column 3: its cubes would be too high
+        row 3, column 1: its cubes would be too high
+
+      Side: 2 of 3 squares missing
+          ?
+          ?
+          #
+        row 1, column 1: its cubes would be too high
+        row 2, column 1: its cubes would be too high
+
+      """,
+  )
+}
+
+test "too high comes ahead of overhanging" with scenarios {
+  check_printed(
+    ["####/###./#...", "#/#/#"],
+    "--height 2 --overhang 1 --shift 0 --plan",
+    """
+      The hedge has 3 cubes, in 1 piece.
+
+      Front: 5 of 8 squares missing
+          ????
+          ##?.
+          #...
+        row 1, column 1: its cubes would be too high
+        row 1, column 2: its cubes would be too high
+        row 1, column 3: its cubes would be too high
+        row 1, column 4: its cubes would be too high
+        row 2, column 3: its cubes would overhang too far
+
+      Side: 1 of 3 squares missing
+          ?
+          #
+          #
+        row 1, column 1: its cubes would be too high
+
+      Plan: 4 wide, 1 deep, 2 high
+        It needs 1 plant. Its longest overhang is 1.
+
+      Layer 1: 1 cube
+          #...
+
+      Layer 2: 2 cubes
+          #o..
+
+      """,
+  )
+}
+
+test "a clipped hedge keeps its thickness" with scenarios {
+  check_printed(
+    ["##/##/##", "##/##/##"],
+    "--height 2 --thickness 2",
+    """
+      The hedge has 8 cubes, in 1 piece.
+
+      Front: 2 of 6 squares missing
+          ??
+          ##
+          ##
+        row 1, column 1: its cubes would be too high
+        row 1, column 2: its cubes would be too high
+
+      Side: 2 of 6 squares missing
+          ??
+          ##
+          ##
+        row 1, column 1: its cubes would be too high
+        row 1, column 2: its cubes would be too high
+
+      """,
+  )
+}
+
 const small = "--size 16 --turn 2 --pause 3"
 
 fn frame(number: Int) -> List<u8>? { read_file_bytes("a/b/frame-{number.zero_pad(4)}.ppm") }
@@ -456,6 +669,15 @@ test "an overhang has to be a whole number, 0 or more" with scenarios {
   with_drawings(() => {
     refused = run_command("ell tee --overhang {value}")
     expect refused.exit_code == 2 and refused.stdout == "" and refused.stderr.contains("--overhang")
+  })
+}
+
+test "a height has to be a whole number, 1 or more" with scenarios {
+  value = each("0", "-1", "1.5", "tall", "", "9223372036854775808")
+  with_drawings(() => {
+    write_file("dot", "#\n")
+    refused = run_command("dot dot --height {value}")
+    expect refused.exit_code == 2 and refused.stdout == "" and refused.stderr.contains("--height")
   })
 }
 

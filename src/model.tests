@@ -151,10 +151,15 @@ pub fn missing(places: Set<Place>, view: Int, stencil: Stencil) -> List<(Int, In
 }
 
 // Returns what the report should say of one view after its moves, and how many squares it lacks.
-pub fn findings(stencils: [Stencil], view: Int, limit: Int?) -> (List<Text>, Int) {
+pub fn findings(
+  stencils: [Stencil],
+  view: Int,
+  limit: Int?,
+  max_height: Int?,
+) -> (List<Text>, Int) {
   stencil = stencils[view]
   drawn = marks(stencil.drawing)
-  lost = missing(carved(stencils, limit, none), view, stencil)
+  lost = missing(carved(stencils, limit, max_height), view, stencil)
   if lost.is_empty() { return ([], 0) }
 
   var lines = List<Text>()
@@ -170,12 +175,15 @@ pub fn findings(stencils: [Stencil], view: Int, limit: Int?) -> (List<Text>, Int
   }
 
   blocked = missing(fitting(stencils), view, stencil)
-  floating = missing(carved(stencils, none, none), view, stencil)
+  too_high = missing(clipped(fitting(stencils), max_height), view, stencil)
+  floating = missing(carved(stencils, none, max_height), view, stencil)
   for mark in lost {
     why = if view < 2 and stencil.position(mark).1 < 0 {
       "it's below the ground"
     } else if blocked.has(mark) {
       "its cubes would spoil another view"
+    } else if too_high.has(mark) {
+      "its cubes would be too high"
     } else if floating.has(mark) {
       "its cubes would float"
     } else {

@@ -175,6 +175,13 @@ fn unclipped_block(front: Silhouette, side: Silhouette, layout: Layout) -> Block
 
 pub fn Plan.without_limit(self) -> Plan { Plan { ..self, limit: none } }
 
+pub fn Plan.unclipped(self) -> Plan {
+  claim every cube: Cube { fits(result, cube) == suits_every_view(self, cube) }
+
+  block = unclipped_block(@placements[0].silhouette, @placements[1].silhouette, @layout)
+  Plan { ..self, block, max_height: none }
+}
+
 fn upright(view: View, take silhouette: Silhouette, sink: Size, is_mirrored: Bool) -> Placement {
   Placement { view, silhouette, corner: Spot { across: 0, up: -sink }, is_mirrored }
 }

@@ -1,7 +1,7 @@
 // The report that tells the designer which squares the hedge doesn't show, and why.
 import ./cubes { Cube, Spot, View }
 import ./hedge { Hedge }
-import ./plan { Placement, Plan, fits, is_moved_by, lines_up }
+import ./plan { Placement, Plan, fits, is_moved_by, is_too_high, lines_up, suits_every_view }
 import ./planting
 import ./sculpture { Sculpture, carve, could_reach_ground, could_supply, missing_squares }
 import ./silhouette { Silhouette, Square }
@@ -23,6 +23,7 @@ pub fn describe(sculpture: Sculpture, with_planting: Bool = false) -> Text {
   size = hedge.size().with_noun("cube", "cubes")
   var report = "The hedge has {size}, in {hedge.piece_count().with_noun("piece", "pieces")}.\n"
   unlimited = hedge_without_limit(sculpture.plan)
+  unclipped = sculpture.plan.unclipped()
   for placement in sculpture.plan.placements {
     missing = missing_squares(hedge, placement)
     total = placement.silhouette.squares().size.with_noun("square", "squares")
@@ -36,7 +37,7 @@ pub fn describe(sculpture: Sculpture, with_planting: Bool = false) -> Text {
     missing_anyway =
       Set.of(if unlimited is some(full) { missing_squares(full, placement) } else { missing })
     for square in missing {
-      why = reason(sculpture.plan, placement, square, missing_anyway.has(square)).text
+      why = reason(sculpture.plan, unclipped, placement, square, missing_anyway.has(square)).text
       report += "  row {square.row}, column {square.column}: {why}\n"
     }
   }
@@ -124,6 +125,7 @@ fn marked_drawing(silhouette: Silhouette, missing: Set<Square>) -> Text {
 table Reason  | text: Str {
   buried      | "it's below the ground"
   conflict    | "its cubes would spoil another view"
+  too_high    | "its cubes would be too high"
   floating    | "its cubes would float"
   overhanging | "its cubes would overhang too far"
 }
@@ -134,7 +136,8 @@ spec fn could_supply_without_limit(plan: Plan, placement: Placement, square: Squ
   }
 }
 
-// Returns what would stand if the limit were lifted, or none if there's no limit to lift.
+// Returns what would stand at the same height with no limit on overhangs, or none if there's no
+// limit to lift.
 fn hedge_without_limit(plan: Plan) -> Hedge? {
   claim (result is none) == (plan.limit is none)
   claim if result is some(full) {
@@ -147,6 +150,7 @@ fn hedge_without_limit(plan: Plan) -> Hedge? {
 
 fn reason(
   plan: Plan,
+  unclipped: Plan,
   placement: Placement,
   square: Square,
   is_missing_without_limit: Bool,
@@ -154,6 +158,18 @@ fn reason(
   // Only a square that no cube could supply is given a reason.
   proved require not could_supply(plan, placement, square)
   proved require is_missing_without_limit != could_supply_without_limit(plan, placement, square)
+  proved require every cube: Cube { fits(unclipped, cube) == suits_every_view(plan, cube) }
+
+  // Some cubes could show it without spoiling another view, and all of those are above the height.
+  claim (result == :too_high)
+    == ((any cube: Cube {
+      lines_up(placement, cube, square) and suits_every_view(plan, cube)
+    })
+      and every cube: Cube {
+        if lines_up(placement, cube, square) and suits_every_view(plan, cube) {
+          is_too_high(cube, plan.max_height)
+        }
+      })
 
   // Since no cube can supply it, one that fits is beyond the limit or has no way to the ground.
   claim (result == :overhanging) == could_supply_without_limit(plan, placement, square)
@@ -173,6 +189,7 @@ fn reason(
   if not is_missing_without_limit { return :overhanging }
   spot = placement.spot_of(square)
   if placement.view != :top and spot.up < 0 { return :buried }
-  if plan.has_conflict(placement, square) { return :conflict }
+  if unclipped.has_conflict(placement, square) { return :conflict }
+  if plan.has_conflict(placement, square) { return :too_high }
   :floating
 }
