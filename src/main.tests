@@ -688,6 +688,31 @@ test "a limit that no cube comes near changes nothing" with scenarios {
   })
 }
 
+test "a height that's as tall as the front and the side changes no report, plan or frame" (
+  front: Sketch,
+  side: Sketch,
+  top: Sketch?,
+  limit: SmallLimit?,
+) with scenarios {
+  texts = texts_of(front, side, top) else return
+  tallest = max(samples.drawn(texts[0]).height(), samples.drawn(texts[1]).height())
+  with_drawings(() => {
+    var command = "--plan --size 16 --turn 1 --pause 1"
+    if limit is some(most) { command += " --overhang {most}" }
+    for view, text in texts {
+      write_file("view{view}", text)
+      command += " view{view}"
+    }
+
+    plain = run_command("{command} --out plain")
+    expect plain.exit_code == 0
+    for layers in [tallest, Int.max_value()] {
+      expect run_command("{command} --out tall --height {layers}") == plain
+      expect saved_in("tall") == saved_in("plain")
+    }
+  })
+}
+
 test "a reader that goes away, as head does, ends the tool quietly" with scenarios {
   with_drawings(() => {
     process = start_command("ell tee")

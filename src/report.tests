@@ -32,6 +32,28 @@ test "if nothing can stand, every square is missing" {
   expect bare.count("  row ") == 7
 }
 
+test "a cube that hung from above the height floats, with or without a limit" {
+  hook = Plan(two("###/#.#/#..", "#/#/#"), limit: each(none, 0, 9), max_height: 2)
+  expect describe(carve(hook)).contains("row 2, column 3: its cubes would float")
+}
+
+test "a cube overhangs too far if its only short way went above the height" {
+  arch = two("###..../#.#####/#.....#", "#/#/#")
+  expect carve(Plan(arch, limit: 3)).missing_count() == 0
+  expect describe(carve(Plan(arch, limit: 3, max_height: 2)))
+    .contains("row 2, column 3: its cubes would overhang too far")
+}
+
+test "a square of the top is only too high if all of its cubes are" {
+  (front, why) = each(
+    ("##/#./#./#./#.", "be too high"),
+    ("##/#./##/#./#.", "overhang too far"),
+    ("##/../.#/../#.", "float"),
+  )
+  plan = Plan(three(front, "#/#/#/#/#", "##"), limit: 0, max_height: 3)
+  expect describe(carve(plan)).ends_with("    #?\n  row 1, column 2: its cubes would {why}\n")
+}
+
 test "the cubes and the pieces are counted" {
   expect describe(carve(Plan(two("##.#", "#.#"))))
     .starts_with("The hedge has 6 cubes, in 4 pieces.")

@@ -1,6 +1,6 @@
 #!/usr/bin/env python3
 # Plants the samples from their printed plans, as a gardener would. What grows has to keep within
-# the limit, and to be the hedge that the rest of the report describes.
+# the limit and the height, and to be the hedge that the rest of the report describes.
 import os
 import re
 import resource
@@ -38,9 +38,10 @@ def longest_overhang(cubes):
 
 
 # Returns the longest overhang, and the number of squares that are missing.
-def check(names, limit):
+def check(names, limit, height=None):
     files = [SAMPLES / f"{name}.txt" for name in names]
     options = ["--plan"] + ([] if limit is None else ["--overhang", str(limit)])
+    options += [] if height is None else ["--height", str(height)]
     report = subprocess.check_output([os.environ["PROGRAM"], *files, *options], text=True)
     heading, *layers = report.split("\n\n")[1 + len(names) :]
     cubes = planted(layers)
@@ -48,6 +49,7 @@ def check(names, limit):
 
     longest, plants = longest_overhang(cubes), sum(z == 0 for _, _, z in cubes)
     assert limit is None or longest <= limit
+    assert height is None or all(z < height for _, _, z in cubes)
     assert heading.splitlines() == [
         f"Plan: 24 wide, 34 deep, {max(z for _, _, z in cubes) + 1} high",
         f"  It needs {plants} plants. Its longest overhang is {longest}.",
@@ -69,3 +71,9 @@ for limit in range(37):
     assert (missing == 0) == (limit >= 12)
 for limit in [0, 1, 4, 12, 30, None]:
     check(["rabbit", "teapot", "heart"], limit)
+for height in range(1, 26):
+    _, missing = check(["rabbit", "teapot"], None, height)
+    assert (missing == 0) == (height >= 24)
+for height in [1, 12, 23]:
+    for limit in [0, 4, None]:
+        check(["rabbit", "teapot", "heart"], limit, height)

@@ -47,7 +47,10 @@ def check_reveal(drawing, section, frame):
     green = green_pixels(frame)
     top, left, height, width = bounds(green)
     first_row, first_column, rows, columns = bounds(expected)
-    assert abs(width - height * columns / rows) < 3, "the picture is the wrong shape"
+
+    # The height is rounded to a whole pixel, which a long, low picture magnifies.
+    slack = max(3, columns / rows)
+    assert abs(width - height * columns / rows) < slack, "the picture is the wrong shape"
     seen = {
         (first_row + row, first_column + column)
         for row in range(rows)
@@ -78,4 +81,7 @@ assert "spoil" in check("three", [sample("rabbit"), sample("teapot"), sample("he
 assert "mirrored" in check("mirrored", [["#..", "###"], ["#..", "###"], ["###", "..#", "..#"]])
 assert "float" in check("floating", [[".#.", "...", "###"], ["##", "#.", "##"]])
 assert "overhang" in check("limited", [sample("rabbit"), sample("teapot")], "--overhang", "4")
+for height in ["1", "12"]:
+    drawings = [sample("rabbit"), sample("teapot"), sample("heart")]
+    assert "too high" in check(f"clipped-{height}", drawings, "--height", height)
 assert "sunk" in check("large", [sample(name, 2) for name in ["rabbit", "teapot", "heart"]])

@@ -19,3 +19,4 @@ if [ -c /dev/full ]; then
 fi
 
 "$PROGRAM" --help | grep -q usage
+"$PROGRAM" --help | grep -q -e '--height CUBES .*layers above the ground'
