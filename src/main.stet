@@ -121,6 +121,13 @@ fn run(options: Options) {
     if options.overhang is some(limit) { keeps_within(finished.hedge, limit) }
   }
 
+  // None is above the height that was asked for. The first layer has a z of 0.
+  claim before report.describe(finished, _) {
+    if options.height is some(layers) {
+      every cube in finished.hedge.cubes() { cube.z < layers }
+    }
+  }
+
   // No more squares are missing from it than if the drawings had been carved as given, under the
   // same limit and height.
   claim before report.describe(finished, _) {

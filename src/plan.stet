@@ -195,6 +195,21 @@ pub spec fn fits(plan: Plan, cube: Cube) -> Bool {
   suits_every_view(plan, cube) and not is_too_high(cube, plan.max_height)
 }
 
+// In any layout, a height that's as tall as both the front and the side takes nothing away.
+pub proof fn tall_height_clips_nothing(
+  drawings: Drawings,
+  layout: Layout,
+  limit: Limit?,
+  layers: Height,
+) {
+  require layers >= drawings.front.height() and layers >= drawings.side.height()
+
+  spec capped = Plan(drawings, layout, limit, layers)
+  spec plain = Plan(drawings, layout, limit)
+  claim capped.block == plain.block
+  claim every cube: Cube { fits(capped, cube) == fits(plain, cube) }
+}
+
 // The cubes that fit, as a list for claims.
 pub spec fn fitting(plan: Plan) -> [Cube] {
   opaque
