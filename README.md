@@ -41,6 +41,7 @@ just the report, which lists each square that couldn't be supplied:
 | `--no-mirror` | | Keeps every drawing the right way round, as for lettering |
 | `--thickness CUBES` | 1 | The fewest cubes that trimming leaves behind a square. More makes a fuller hedge |
 | `--overhang CUBES` | no limit | The most that any cube may overhang, which can be 0 |
+| `--height CUBES` | no limit | The most layers that the hedge may have, 1 or more |
 | `--plan` | | Adds a planting plan to the end of the report |
 | `--size PIXELS` | 400 | A frame's width and height |
 | `--turn FRAMES` | 18 | The frames in a quarter turn |
@@ -50,7 +51,8 @@ It exits with 0 even if squares are missing, with 2 for a bad drawing or option,
 output can't be written, and with 141 if a pipe's reader goes away. On four cores, the samples take
 about 2 seconds and make up to 60 MB of frames. Drawings four times as wide and high take about 7
 seconds, even with `--thickness 16`, or about 30 with a low `--overhang`. That rules out fewer
-layouts early, so with it, `--shift 16` takes the three samples about 20 seconds.
+layouts early, so with it, `--shift 16` takes the three samples about 20 seconds. A low `--height`
+slows the search about as much.
 
 ## A hedge that can be grown
 
@@ -95,6 +97,38 @@ hedge stands after all moves. `#` is a cube on the ground or directly on another
 cube, and `.` is empty. Each cube on the ground is one plant. With no cubes, it's just the line
 "Plan: nothing to plant".
 
+## A greatest height
+
+`--height` clips the hedge flat at that many layers above the ground. The drawings aren't scaled, so
+the report says what that has cost:
+
+    $ printf '###\n.#.\n.#.\n' > front.txt
+    $ printf '#\n#\n#\n' > side.txt
+    $ out/hedge front.txt side.txt --height 2 --shift 0
+    The hedge has 2 cubes, in 1 piece.
+
+    Front: 3 of 5 squares missing
+        ???
+        .#.
+        .#.
+      row 1, column 1: its cubes would be too high
+      row 1, column 2: its cubes would be too high
+      row 1, column 3: its cubes would be too high
+
+    Side: 1 of 3 squares missing
+        ?
+        #
+        #
+      row 1, column 1: its cubes would be too high
+
+A square of any view gets that reason if some cubes could show it without spoiling another view, and
+all of those are above the height. It comes ahead of floating and overhanging. A lower part that
+hung only from what's clipped away is lost too, and "its cubes would float".
+
+The layout with the fewest squares missing at that height wins. So without `--shift 0`, this front
+sinks a row and keeps its crown. `--height` works with every other option, and the frames and the
+plan show the clipped hedge. One that's as tall as both the front and the side changes nothing.
+
 ## What's proved
 
 These hold for any drawings and options, in every run that finishes.
@@ -104,21 +138,23 @@ These hold for any drawings and options, in every run that finishes.
   mirrored to.
 - No cube floats. Each has a way to the ground through cubes that meet face to face.
 - No cube overhangs by more than `--overhang`, counting only ways through the trimmed hedge.
+- No cube is above `--height`. One that's as tall as both the front and the side rules out no cube.
 - A square is missing only if no cube could supply it in the chosen layout. Every way to such a cube
-  from the ground, however long, would show outside a silhouette or count more than `--overhang`.
+  from the ground, however long, would show outside a silhouette, go above `--height` or count more
+  than `--overhang`.
 - Trimming adds no cube, never removes the last cube supplying a square, and leaves at least
   `--thickness` cubes behind each square, or all that it had. What's left of each piece is still
-  joined. Under a limit, what it had is the cubes within the limit. That it removes anything at all
-  is only tested.
+  joined. What it had is the cubes that can stand within `--overhang` and `--height`. That it
+  removes anything at all is only tested.
 
 **The layout**
 - Each drawing is carved in its own view, with the layout's moves and no others, and those keep
   within `--shift` and `--no-mirror`.
 - The finished hedge has no more squares missing than the drawings as given would, under the same
-  `--overhang`.
-- No layout within those options leaves fewer squares missing under that limit, and ties are broken
-  as NOTES.md says. This leaves out layouts that bury a whole drawing, or that mirror one when
-  there's no top. That those can't do better is only tested. The top itself is never mirrored.
+  `--overhang` and `--height`.
+- No layout within those options leaves fewer squares missing under those limits, and ties are
+  broken as NOTES.md says. This leaves out layouts that bury a whole drawing, or that mirror one
+  when there's no top. That those can't do better is only tested. The top itself is never mirrored.
 
 **The report**
 - The squares that are found to be missing are exactly those that no cube supplies, each once.
@@ -133,9 +169,9 @@ These hold for any drawings and options, in every run that finishes.
 - A text is accepted as a drawing just if it has a `#`, and only `#`, `.` and spaces in its lines,
   after any byte-order mark. Its squares are then exactly its `#`s, and its margins don't count.
 - The hedge that's reported comes from the named files in their order, and from `--shift`,
-  `--no-mirror`, `--thickness` and `--overhang`. The report that's printed is the one that's saved,
-  and with `--plan` it ends with that hedge's plan. The scene that's passed on to be filmed has
-  exactly that hedge's cubes.
+  `--no-mirror`, `--thickness`, `--overhang` and `--height`. The report that's printed is the one
+  that's saved, and with `--plan` it ends with that hedge's plan. The scene that's passed on to be
+  filmed has exactly that hedge's cubes.
 - A run removes a file only after it has locked the output folder, and only if the file is in it and
   has the name of a frame or the report. It writes only after that too, and over no file but the
   report. Telling those names from others, and holding the lock to the end, are only tested.
@@ -153,7 +189,9 @@ giving a plain loop's result.
   shares no code with the program, and expects the same counts, marked drawings, squares and
   reasons.
 - The plan's text, and that `--plan` changes nothing else. A script plants the samples from their
-  printed plans, at many limits, and measures their overhangs and views.
+  printed plans, at many limits and heights, and measures their overhangs, heights and views.
+- A `--height` that's as tall as both the front and the side leaves the report, the plan and the
+  frames the same, byte for byte.
 - Trimming leaves no single cube that could still go, with or without a limit. It doesn't look for
   the smallest possible hedge. With no limit, its work for each cube stays small, in a few shapes
   and thicknesses. Under a limit, only the samples are timed.
