@@ -138,43 +138,46 @@ These hold for any drawings and options, in every run that finishes.
   mirrored to.
 - No cube floats. Each has a way to the ground through cubes that meet face to face.
 - No cube overhangs by more than `--overhang`, counting only ways through the trimmed hedge.
-- No cube is above `--height`. One that's as tall as both the front and the side rules out no cube.
+- No cube is above `--height`. A height as tall as both the front and the side rules out no cube.
 - A square is missing only if no cube could supply it in the chosen layout. Every way to such a cube
   from the ground, however long, would show outside a silhouette, go above `--height` or count more
   than `--overhang`.
-- Trimming adds no cube, never removes the last cube supplying a square, and leaves at least
-  `--thickness` cubes behind each square, or all that it had. What's left of each piece is still
-  joined. What it had is the cubes that can stand within `--overhang` and `--height`. That it
-  removes anything at all is only tested.
+- Trimming starts from every cube that can stand within `--overhang` and `--height`. It adds no
+  cube, splits no piece, and never removes the last cube supplying a square. Each square keeps at
+  least `--thickness` cubes behind it, or all that it had. That trimming removes anything at all is
+  only tested.
 
 **The layout**
 - Each drawing is carved in its own view, with the layout's moves and no others, and those keep
   within `--shift` and `--no-mirror`.
 - The finished hedge has no more squares missing than the drawings as given would, under the same
   `--overhang` and `--height`.
-- No layout within those options leaves fewer squares missing under those limits, and ties are
-  broken as NOTES.md says. This leaves out layouts that bury a whole drawing, or that mirror one
-  when there's no top. That those can't do better is only tested. The top itself is never mirrored.
+- No other layout that `--shift` and `--no-mirror` allow leaves fewer squares missing. A tie goes to
+  the fewest mirrorings, then the least sinking, and then the shortest shift of the top. The proof
+  leaves out layouts that bury a whole drawing, or that mirror one when there's no top. That those
+  can't do better is only tested. The top itself is never mirrored, even where that would help.
 
 **The report**
 - The squares that are found to be missing are exactly those that no cube supplies, each once.
-- The reason that's found for each is true, the moves that are found for a drawing are the ones that
-  were made, and the count of pieces is right.
+- Each missing square's reason is true, each drawing's moves are the ones that were made, and the
+  count of pieces is right.
 - The plan's layers have the right mark for each of the hedge's cubes, and `.` everywhere else. They
-  end at the highest cube. The longest overhang that's found for a set of cubes is exact.
-- These proofs stop at the values. Putting them into words and lines is only tested, and so are the
-  plan's width and depth and its counts of plants and cubes.
+  end at the highest cube. The longest overhang is measured exactly.
+- These proofs cover how each answer is worked out. That the report's text gives all of those
+  answers, for the right hedge and in the right words, is only tested. So are the plan's width and
+  depth, and the counts of plants and cubes.
 
 **The command**
-- A text is accepted as a drawing just if it has a `#`, and only `#`, `.` and spaces in its lines,
-  after any byte-order mark. Its squares are then exactly its `#`s, and its margins don't count.
+- A text is accepted as a drawing if it has a `#`, and only `#`, `.` and spaces in its lines, after
+  any byte-order mark. Any other text is refused. A drawing's squares are exactly its `#`s, and its
+  margins don't count.
 - The hedge that's reported comes from the named files in their order, and from `--shift`,
   `--no-mirror`, `--thickness`, `--overhang` and `--height`. The report that's printed is the one
-  that's saved, and with `--plan` it ends with that hedge's plan. The scene that's passed on to be
-  filmed has exactly that hedge's cubes.
-- A run removes a file only after it has locked the output folder, and only if the file is in it and
-  has the name of a frame or the report. It writes only after that too, and over no file but the
-  report. Telling those names from others, and holding the lock to the end, are only tested.
+  that's saved, and with `--plan` it ends with that hedge's plan. Exactly that hedge's cubes are put
+  on the turntable. Drawing the frames and saving them are only tested.
+- A run locks the output folder before it removes or writes a file. It removes only files in that
+  folder that are named like a frame or the report, whoever made them, and writes over no file but
+  the report. Telling those names from others, and holding the lock to the end, are only tested.
 - With `--out`, a run that succeeds has saved its whole report in that folder. It first checks, for
   each drawing, that the output won't replace it. That check's answer is only tested.
 
@@ -203,5 +206,6 @@ giving a plain loop's result.
 
 ## What's checked at run time
 
-Indexes and arithmetic that aren't proved safe are checked as the program runs. Nothing proves that
-a run finishes, or that it has enough memory.
+Indexes and arithmetic that aren't proved safe are checked as the program runs. So is the rule that
+it changes no file outside `--out`. Nothing proves that a run finishes, or that it has enough
+memory.
