@@ -1,5 +1,6 @@
 // These tests run the real main on a simulated machine.
 import io
+import sim
 import server/scenarios {
   CommandResult, check_concurrent, read_file, read_file_bytes, run_command, start_command,
   write_file,
@@ -606,8 +607,13 @@ test "a drawing is never replaced by the output" with scenarios {
   })
 }
 
+// A folder that isn't there has no names.
 fn names_in(folder: Path) -> List<Text> {
-  scenarios.main_host().run_function(() => io.list_names(folder) catch e { panic("{e}") })
+  scenarios.main_host().run_function(() => {
+    io.list_names(folder) catch e {
+      if e.reason is :missing { List<Text>() } else { panic("{e}") }
+    }
+  })
 }
 
 // Returns every file in the folder, even a hidden one.
@@ -648,6 +654,88 @@ test "the next run leaves no trace of one that was cut short" with scenarios {
 test "two runs into one folder don't mix their frames" with scenarios {
   tiny = "--out a --size 16 --turn 1 --pause 1"
   with_drawings(() => check_concurrent("ell tee {tiny}", "tee ell tee {tiny}"))
+}
+
+// What someone who ignores the lock may do to the folder `a`, and to its frame 1.
+type Mishap = removed | renamed | emptied | frame_lost | frame_swapped | frame_cut | frame_added
+
+fn Mishap.happen(self) {
+  scenarios.main_host().run_function(() => {
+    victim: Path = "a/frame-0001.ppm"
+    {
+      match self {
+        :removed => io.remove_tree("a")
+        :renamed => io.rename("a", "old")
+        :emptied => for name in io.list_names("a") { io.remove("a/{name}") }
+        :frame_lost => io.remove(victim)
+        :frame_swapped => if io.exists(victim) { io.save(victim, io.read(victim).reversed()) }
+        :frame_cut => if io.exists(victim) { io.open_to_write(victim).resize(5) }
+        :frame_added => io.save("a/frame-0500.ppm", "P6")
+      }
+    } catch e {
+      panic("{e}")
+    }
+  })
+}
+
+const tiny_film = "--size 16 --turn 1 --pause 1"
+const max_operations = 150
+
+// Films into `a`, over an earlier run, and into `whole` for comparison. Each run of the test calls
+// `meddle` before a different one of the file operations, up to the saving of the report. Also
+// returns whether the earlier report had gone by then.
+fn film_despite(meddle: concurrent fn()) -> (CommandResult, Bool) {
+  expect run_command("ell tee --out whole {tiny_film}").exit_code == 0
+  expect run_command("tee tee --out a {tiny_film}").exit_code == 0
+  operation = each(1..=max_operations)
+  (outcome, had_begun) = sim.pause_at_file_operation(
+    operation,
+    1m,
+    () => run_command("ell tee --out a {tiny_film}"),
+    _ => {
+      found = read_file("a/report.txt")
+      if found != read_file("whole/report.txt") { meddle() }
+      found is none
+    },
+  )
+
+  if operation == max_operations { expect had_begun is none and outcome.exit_code == 0 }
+  (outcome, had_begun == true)
+}
+
+test "whatever befalls the folder, a run saves its report beside its own frames or not at all"
+    with scenarios {
+  mishap = each(Mishap.all)
+  with_drawings(() => {
+    (outcome, _) = film_despite(() => mishap.happen())
+    if outcome.exit_code == 0 {
+      expect saved_in("a") == saved_in("whole")
+    } else {
+      expect outcome.exit_code == 3 and outcome.stdout == ""
+      expect outcome.stderr.starts_with("hedge: a")
+      expect read_file("a/report.txt") is none
+    }
+
+    expect read_file("old/report.txt") != read_file("whole/report.txt")
+  })
+}
+
+test "a run leaves alone a folder that has replaced its own" with scenarios {
+  mishap = each(Mishap.removed, Mishap.renamed)
+  with_drawings(() => {
+    expect run_command("tee ell tee --out other {tiny_film}").exit_code == 0
+    (outcome, had_begun) = film_despite(() => {
+      mishap.happen()
+      expect run_command("tee ell tee --out a {tiny_film}").exit_code == 0
+    })
+
+    // One that hadn't begun to save may simply take its turn in the new folder.
+    if had_begun or outcome.exit_code != 0 {
+      expect outcome.exit_code == 3 and saved_in("a") == saved_in("other")
+    } else {
+      expect saved_in("a") == saved_in("whole")
+    }
+  })
 }
 
 test "a number that's out of range is refused" with scenarios {
