@@ -54,6 +54,17 @@ seconds, even with `--thickness 16`, or about 30 with a low `--overhang`. That r
 layouts early, so with it, `--shift 16` takes the three samples about 20 seconds. A low `--height`
 slows the search about as much.
 
+## The output folder
+
+If the folder is removed, renamed or replaced while a run saves, or a frame is removed, changed or
+added, the run says so, saves no report and exits with 3. It leaves a replacement folder alone.
+
+A run looks for the last time just after saving its report, and takes the report away again if
+anything is amiss. It can't notice what happens after that, or a change that was undone before it
+looked. It knows each frame by its file's identity, size and time, and doesn't read it back, so it
+misses an edit that keeps all three. And a folder only counts as renamed if `--out` no longer leads
+to it, which `--out .` always does.
+
 ## A hedge that can be grown
 
 To find a cube's overhang, follow a way to it from any cube on the ground, face to face through the
@@ -176,8 +187,9 @@ These hold for any drawings and options, in every run that finishes.
   that's saved, and with `--plan` it ends with that hedge's plan. Exactly that hedge's cubes are put
   on the turntable. Drawing the frames and saving them are only tested.
 - A run locks the output folder before it removes or writes a file. It removes only files in that
-  folder that are named like a frame or the report, whoever made them, and writes over no file but
-  the report. Telling those names from others, and holding the lock to the end, are only tested.
+  folder that are named like a frame or the report, whoever made them, and writes over no file. It
+  opens the folder once, and makes every change there. Telling those names from others, and holding
+  the lock to the end, are only tested.
 - With `--out`, a run that succeeds has saved its whole report in that folder. It first checks, for
   each drawing, that the output won't replace it. That check's answer is only tested.
 
@@ -202,6 +214,8 @@ giving a plain loop's result.
   green squares are those of the drawings, less those in the report.
 - A drawing is never replaced by the output, and runs into one folder don't mix their frames. After
   a kill, a power cut or a failing disk, a folder that has a report has just that run's files.
+- A run that exits with 0 saved its report beside all of its own frames and no others. The tests
+  disturb the folder in each of the ways above, before each of a run's file operations.
 - Reading the options, the error messages, the exit codes and the camera's path.
 
 ## What's checked at run time

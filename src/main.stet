@@ -75,7 +75,10 @@ fn save(folder: Path, finished: Sculpture, summary: Str, options: Options) {
   if options.top is some(top) { protect(top, folder) }
 
   stills = turntable.stills(options.top is not none, options.turn, options.pause)
-  output.save(folder, render.Scene(finished), stills, options.size, summary)
+  scene = render.Scene(finished)
+  output.save(folder, scene, stills, options.size, summary) catch output.Disturbance(e) {
+    fail Failure.write_failed(e.message())
+  }
 }
 
 // Whether the plan's silhouette at this position is the one that was read from the file.
@@ -157,9 +160,7 @@ fn run(options: Options) {
       and (options.top is not some(top) or is_out_of_reach(top, folder))
   }
 
-  claim if succeeds and options.out is some(folder) {
-    output.save(folder: folder.path()) returned _
-  }
+  claim if succeeds and options.out is some(folder) { output.save(path: folder.path()) returned _ }
 
   claim if succeeds {
     last report.describe(_, _) returned summary and io.printed() == summary.bytes

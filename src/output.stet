@@ -5,21 +5,25 @@ import ./turntable { Still }
 
 const report_name = "report.txt"
 
+// What someone else did while a run was saving. Each case holds the path that it happened to.
+pub type Disturbance = folder_lost(Text) | frame_changed(Text)
+
+pub fn Disturbance.message(self) -> Text {
+  match self {
+    :folder_lost(path) => "{path}: the folder was removed, renamed or replaced during this run"
+    :frame_changed(path) => "{path}: the frame was removed, changed or added during this run"
+  }
+}
+
 // Whether a file of this name is one that a run writes.
-fn is_output(name: Str) -> Bool {
-  if name == report_name { return true }
+fn is_output(name: Str) -> Bool { name == report_name or is_frame(name) }
+
+fn is_frame(name: Str) -> Bool {
   number = name.strip_prefix("frame-")?.strip_suffix(".ppm") else return false
   number.size == 4 and number.bytes.all(byte => byte.is_digit())
 }
 
 fn path_in(folder: Path, name: Str) -> Path { "{folder}/{name}" }
-
-// The slash has `io.lock` lock the folder itself, and never make a file.
-fn lock_path(folder: Path) -> Path { "{folder}/" }
-
-spec fn has_locked(folder: Path) -> Bool {
-  any io.lock(locked, _, is_shared) returned _ { locked == lock_path(folder) and not is_shared }
-}
 
 // Whether saving in the folder would replace or remove this file.
 pub fn would_replace(folder: Path, file: Path) -> Bool {
@@ -27,56 +31,99 @@ pub fn would_replace(folder: Path, file: Path) -> Bool {
   names.any(name => is_output(name) and io.is_same_file(path_in(folder, name), file))
 }
 
+// Whether this is the folder that was opened at the path, and it's this run's turn there.
+spec fn has_locked(folder: io.Folder, path: Path) -> Bool {
+  (any io.Folder.open_or_create(at) returned opened { at == path and identical(opened, folder) })
+    and any io.Folder.lock(locked, _, is_shared) returned _ {
+      identical(locked, folder) and not is_shared
+    }
+}
+
 // An earlier run's files go first, so that none of its frames is left at the end of a shorter
 // animation. The report comes last, so a folder that has one has all of its frames.
-pub fn save(folder: Path, scene: Scene, stills: [Still], side: Side, report: Str) {
+pub fn save(path: Path, scene: Scene, stills: [Still], side: Side, report: Str) {
   // It removes nothing but a run's files, and only once it's this run's turn.
-  claim before io.remove(removed, _) {
-    has_locked(folder) and any name: Text { is_output(name) and removed == path_in(folder, name) }
+  claim before io.Folder.remove(within, name, _) { has_locked(within, path) and is_output(name) }
+
+  // Nor can it write over a file, since it only writes to new ones.
+  claim before io.Folder.create_new(within, _, _, _, _) { has_locked(within, path) }
+  claim before io.Folder.save_new(within, name, saved, _, _) {
+    has_locked(within, path) and name == report_name and saved == report.bytes
   }
 
-  // Nor can it write over another file, since frames are only written to new ones.
-  claim before io.create_new(_, _) { has_locked(folder) }
-  claim before io.save(path, saved, _) {
-    has_locked(folder) and path == path_in(folder, report_name) and saved == report.bytes
-  }
+  claim if succeeds { io.Folder.save_new returned _ }
 
-  claim if succeeds { io.save returned _ }
-
+  // Every change goes through one open folder, so none can reach a folder that takes its place.
+  claim io.Folder.open_or_create.calls.size <= 1
   claim never uses files except [
     files.read,
-    io.make_folders,
-    io.lock,
-    io.remove,
-    io.create_new,
+    io.Folder.open_or_create,
+    io.Folder.lock,
+    io.Folder.remove,
+    io.Folder.create_new,
     io.File.add,
-    io.save,
-    io.sync,
-    io.sync_all,
+    io.Folder.save_new,
+    io.Folder.sync,
+    io.Folder.sync_all,
   ]
 
-  io.make_folders(folder)
-  _lock = io.lock(lock_path(folder))
-  io.remove(path_in(folder, report_name))
-  for name in io.list_names(folder) {
-    if is_output(name) { io.remove(path_in(folder, name), durable: false) }
+  folder = io.Folder.open_or_create(path)
+  _lock = folder.lock()
+  check_in_place(folder, path)
+  folder.remove(report_name)
+  for name in folder.list_names() {
+    if is_frame(name) { folder.remove(name, durable: false) }
   }
 
-  var frames = List<Path>()
+  var frames = Frames()
   for still in stills {
     picture = scene.picture(still.pose, side)
     for _ in 0..still.frames {
-      frame = path_in(folder, "frame-{frames.size.zero_pad(4)}.ppm")
-
-      // A killed `io.save` would leave a hidden file, which the next run wouldn't know to remove.
-      io.create_new(frame, replacing: none).add(picture)
-      frames.push(frame)
+      check_in_place(folder, path)
+      name = "frame-{frames.size.zero_pad(4)}.ppm"
+      frames[name] = write_frame(folder, name, picture)
     }
   }
 
-  // Without these, a power cut could keep the report, and yet empty the frames or bring old ones
-  // back.
-  io.sync_all(frames)
-  io.sync(folder)
-  io.save(path_in(folder, report_name), report)
+  // Without the syncs, a power cut could keep the report, and yet empty the frames or bring old
+  // ones back.
+  folder.sync_all(frames.keys())
+  folder.sync()
+  check_film(folder, path, frames)
+  folder.save_new(report_name, report)
+
+  // The lock only holds back other runs, so the film may have been disturbed since that check.
+  check_film(folder, path, frames) catch e {
+    folder.remove(report_name)
+    fail e
+  }
+}
+
+// Each frame's name, and how its file looked once it was written.
+type Frames = Map<Text, io.Stat>
+
+fn write_frame(folder: io.Folder, name: Str, picture: [u8]) -> io.Stat {
+  // A killed `save_new` would leave a hidden file, which the next run wouldn't know to remove.
+  file = folder.create_new(name, replacing: none)
+  file.add(picture)
+  io.Stat { ..file.stat(), size: picture.size }
+}
+
+fn check_in_place(folder: io.Folder, path: Path) {
+  if not (io.stat(path) is some(there)
+      and folder.stat() is some(held)
+      and there.is_same_file(held)) {
+    fail Disturbance.folder_lost(folder.name)
+  }
+}
+
+// Fails unless the folder is still at the path, with these frames and no others.
+fn check_film(folder: io.Folder, path: Path, frames: Frames) {
+  check_in_place(folder, path)
+  strays = folder.list_names().filter(name => is_frame(name) and not frames.has(name))
+  for name in frames.keys() + strays {
+    if folder.stat(name) != frames.get(name) {
+      fail Disturbance.frame_changed(folder.name_of(name))
+    }
+  }
 }
