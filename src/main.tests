@@ -607,6 +607,35 @@ test "a drawing is never replaced by the output" with scenarios {
   })
 }
 
+test "the designer's own report.txt is refused, and survives" with scenarios {
+  notes = each("my notes", "my notes\nThe hedge has to be yew.\n", "")
+  with_drawings(() => {
+    write_file("frames/report.txt", notes)
+    expect run_command("ell tee --out frames --size 16")
+      == refusal("frames/report.txt: the output would replace this file, which isn't a report")
+    expect read_file("frames/report.txt") == notes
+  })
+}
+
+test "so do other drawings that are named like the report and a frame" with scenarios {
+  with_drawings(() => {
+    write_file("report.txt", "##\n#.\n")
+    write_file("frame-0000.ppm", "#\n#\n")
+    refused = run_command("ell tee --out . --size 16")
+    expect refused.exit_code == 2 and refused.stdout == "" and refused.stderr.contains("report.txt")
+    expect run_command("report.txt frame-0000.ppm") == CommandResult {
+      stdout: """
+        The hedge has 3 cubes, in 1 piece.
+
+        Front: 0 of 3 squares missing
+
+        Side: 0 of 2 squares missing
+
+        """,
+    }
+  })
+}
+
 // A folder that isn't there has no names.
 fn names_in(folder: Path) -> List<Text> {
   scenarios.main_host().run_function(() => {
