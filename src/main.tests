@@ -1,4 +1,5 @@
 // These tests run the real main on a simulated machine.
+import file_details
 import io
 import sim
 import server/scenarios {
@@ -764,6 +765,75 @@ test "a run leaves alone a folder that has replaced its own" with scenarios {
     } else {
       expect saved_in("a") == saved_in("whole")
     }
+  })
+}
+
+type OpeningSize = Int where 0 <= it <= 14
+
+test "report.txt is replaced just if it begins as a report does, and a refusal changes nothing" (
+  before: List<u8>,
+  kept: OpeningSize,
+  after: List<u8>,
+) with scenarios {
+  opening = "The hedge has "
+  contents = concat([before[..each(0, before.size)], opening[..each(kept, opening.size)], after])
+  with_drawings(() => {
+    expect run_command("tee tee --out a {tiny_film}").exit_code == 0
+    write_file("a/report.txt", contents)
+    earlier = saved_in("a")
+    outcome = run_command("ell tee --out a {tiny_film}")
+    if contents.starts_with(opening) {
+      expect outcome.exit_code == 0 and read_file("a/report.txt") == outcome.stdout
+    } else {
+      expect outcome.exit_code == 2 and outcome.stdout == "" and saved_in("a") == earlier
+      expect outcome.stderr.starts_with("hedge: a/report.txt: ")
+    }
+  })
+}
+
+test "notes survive a run that's cut short, or can't read them" with scenarios {
+  with_drawings(() => {
+    write_file("a/report.txt", "my notes")
+    expect simulate(() => run_command("ell tee --out a {tiny_film}")).exit_code != 0
+    expect names_in("a") == ["report.txt"] and read_file("a/report.txt") == "my notes"
+  })
+}
+
+test "notes that are written while a run saves its film survive too" with scenarios {
+  is_frame_lost = each(false, true)
+  with_drawings(() => {
+    (outcome, had_begun) = film_despite(() => {
+      if read_file("a/report.txt") is none {
+        write_file("a/report.txt", "my notes")
+        if is_frame_lost { Mishap.frame_lost.happen() }
+      }
+    })
+
+    if had_begun {
+      expect outcome.exit_code == 3 and read_file("a/report.txt") == "my notes"
+    }
+  })
+}
+
+test "a link or an empty folder named report.txt is replaced, whatever it leads to" with scenarios {
+  target: Path? = each(none, "notes.txt", "lost.txt")
+  with_drawings(() => {
+    write_file("a/notes.txt", "my notes")
+    scenarios.main_host().run_function(() => {
+      {
+        if target is some(name) {
+          file_details.make_symlink(name, "a/report.txt")
+        } else {
+          io.make_folders("a/report.txt")
+        }
+      } catch e {
+        panic("{e}")
+      }
+    })
+
+    outcome = run_command("ell tee --out a {tiny_film}")
+    expect outcome.exit_code == 0 and read_file("a/report.txt") == outcome.stdout
+    expect read_file("a/notes.txt") == "my notes"
   })
 }
 
