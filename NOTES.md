@@ -21,6 +21,7 @@ None.
 12. A `--height` that's at least as tall as both the front and the side changes no report, plan or
     frame.
 13. A run that exits with 0 saved its report beside all of its own frames and no others.
+14. No run replaces or removes an ordinary report.txt that doesn't begin as a report does.
 
 ## Other rules
 - A drawing's blank margins are ignored, and drawings are never scaled. If the front and the side
@@ -48,6 +49,8 @@ None.
   of those is a drawing. Runs into the same folder take turns. The report is saved last, so even
   after a power cut, a folder that has a report has all of that run's frames and no others. In a
   folder without a report, a frame may be incomplete. The next run clears away all that was left.
+- A run stops with 3, and leaves the file as it is, if it can't read report.txt, or if one appears
+  while it saves its frames.
 - A run also stops with 3 if its folder is removed, renamed or replaced while it waits for its turn.
 - A drawing that's reached by a link that leads out of the output folder is refused, as with
   `--out .` when `drawings` is a link.

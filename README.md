@@ -56,6 +56,12 @@ slows the search about as much.
 
 ## The output folder
 
+An ordinary file named report.txt is an earlier run's only if it begins with "The hedge has ". If it
+doesn't, even if it's empty, the run names it, changes nothing in the folder and exits with 2, as it
+does when a drawing is in the way. A link of that name is replaced, and what it leads to is kept.
+Frames are told by name alone, so any frame-NNNN.ppm is removed, whoever made it. The last film goes
+first, so a run that fails to save may already have removed it.
+
 If the folder is removed, renamed or replaced while a run saves, or a frame is removed, changed or
 added, the run says so, saves no report and exits with 3. It leaves a replacement folder alone.
 
@@ -63,7 +69,8 @@ A run looks for the last time just after saving its report, and takes the report
 anything is amiss. It can't notice what happens after that, or a change that was undone before it
 looked. It knows each frame by its file's identity, size and time, and doesn't read it back, so it
 misses an edit that keeps all three. And a folder only counts as renamed if `--out` no longer leads
-to it, which `--out .` always does.
+to it, which `--out .` always does. Notes that are written over a report in the instant between a
+run's reading it and removing it are lost with it.
 
 ## A hedge that can be grown
 
@@ -187,9 +194,11 @@ These hold for any drawings and options, in every run that finishes.
   that's saved, and with `--plan` it ends with that hedge's plan. Exactly that hedge's cubes are put
   on the turntable. Drawing the frames and saving them are only tested.
 - A run locks the output folder before it removes or writes a file. It removes only files in that
-  folder that are named like a frame or the report, whoever made them, and writes over no file. It
-  opens the folder once, and makes every change there. Telling those names from others, and holding
-  the lock to the end, are only tested.
+  folder that are named like a frame or the report, and writes over no file. It opens the folder
+  once, and makes every change there. Telling those names from others, and holding the lock to the
+  end, are only tested.
+- It removes report.txt only if its latest look at it allowed that. Telling a report from the
+  designer's own file is only tested.
 - With `--out`, a run that succeeds has saved its whole report in that folder. It first checks, for
   each drawing, that the output won't replace it. That check's answer is only tested.
 

@@ -75,10 +75,7 @@ fn save(folder: Path, finished: Sculpture, summary: Str, options: Options) {
   if options.top is some(top) { protect(top, folder) }
 
   stills = turntable.stills(options.top is not none, options.turn, options.pause)
-  scene = render.Scene(finished)
-  output.save(folder, scene, stills, options.size, summary) catch output.Disturbance(e) {
-    fail Failure.write_failed(e.message())
-  }
+  output.save(folder, render.Scene(finished), stills, options.size, summary)
 }
 
 // Whether the plan's silhouette at this position is the one that was read from the file.
@@ -183,8 +180,13 @@ fn run(options: Options) {
   finished.trim(options.thickness)
   summary = report.describe(finished, options.plan)
   if options.out is some(folder) {
-    save(folder.path(), finished, summary, options) catch io.Error(e) {
-      fail Failure.write_failed(e.unquoted())
+    save(folder.path(), finished, summary, options) catch failure {
+      match failure {
+        Failure(e) => fail e
+        output.NotAReport(e) => fail Failure.bad_input(e.message())
+        output.Disturbance(e) => fail Failure.write_failed(e.message())
+        io.Error(e) => fail Failure.write_failed(e.unquoted())
+      }
     }
   }
 

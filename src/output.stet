@@ -1,9 +1,17 @@
 // The output folder, which holds one run's frames and its report.
 import io
 import ./render { Scene, Side }
+import ./report
 import ./turntable { Still }
 
 const report_name = "report.txt"
+
+// The folder has a report.txt that no run made.
+pub data NotAReport { path: Text }
+
+pub fn NotAReport.message(self) -> Text {
+  "{@path}: the output would replace this file, which isn't a report"
+}
 
 // What someone else did while a run was saving. Each case holds the path that it happened to.
 pub type Disturbance = folder_lost(Text) | frame_changed(Text)
@@ -41,14 +49,17 @@ spec fn has_locked(folder: io.Folder, path: Path) -> Bool {
 
 // An earlier run's files go first, so that none of its frames is left at the end of a shorter
 // animation. The report comes last, so a folder that has one has all of its frames.
-pub fn save(path: Path, scene: Scene, stills: [Still], side: Side, report: Str) {
+pub fn save(path: Path, scene: Scene, stills: [Still], side: Side, summary: Str) {
   // It removes nothing but a run's files, and only once it's this run's turn.
   claim before io.Folder.remove(within, name, _) { has_locked(within, path) and is_output(name) }
+  claim before io.Folder.remove(_, name, _) {
+    name != report_name or last find_report(_) returned :replaceable
+  }
 
   // Nor can it write over a file, since it only writes to new ones.
   claim before io.Folder.create_new(within, _, _, _, _) { has_locked(within, path) }
   claim before io.Folder.save_new(within, name, saved, _, _) {
-    has_locked(within, path) and name == report_name and saved == report.bytes
+    has_locked(within, path) and name == report_name and saved == summary.bytes
   }
 
   claim if succeeds { io.Folder.save_new returned _ }
@@ -70,7 +81,7 @@ pub fn save(path: Path, scene: Scene, stills: [Still], side: Side, report: Str) 
   folder = io.Folder.open_or_create(path)
   _lock = folder.lock()
   check_in_place(folder, path)
-  folder.remove(report_name)
+  if not clear_report(folder) { fail NotAReport { path: folder.name_of(report_name) } }
   for name in folder.list_names() {
     if is_frame(name) { folder.remove(name, durable: false) }
   }
@@ -90,13 +101,33 @@ pub fn save(path: Path, scene: Scene, stills: [Still], side: Side, report: Str) 
   folder.sync_all(frames.keys())
   folder.sync()
   check_film(folder, path, frames)
-  folder.save_new(report_name, report)
+  folder.save_new(report_name, summary)
 
   // The lock only holds back other runs, so the film may have been disturbed since that check.
   check_film(folder, path, frames) catch e {
-    folder.remove(report_name)
+    _ = clear_report(folder)
     fail e
   }
+}
+
+type Finding = absent | replaceable | not_a_report
+
+fn find_report(folder: io.Folder) -> Finding {
+  found = folder.stat(report_name) else return :absent
+  if found.kind != :file { return :replaceable }
+  start = folder.open(report_name).read_exact(0, report.opening.size) else return :not_a_report
+  if start == report.opening.bytes { :replaceable } else { :not_a_report }
+}
+
+// Frees the report's name, durably. Returns false, and changes nothing, if someone's file has it.
+fn clear_report(folder: io.Folder) -> Bool {
+  match find_report(folder) {
+    :not_a_report => return false
+    :replaceable => folder.remove(report_name)
+    :absent => folder.sync()  // A run may have been killed before it could sync the removal.
+  }
+
+  true
 }
 
 // Each frame's name, and how its file looked once it was written.

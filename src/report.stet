@@ -6,6 +6,9 @@ import ./planting
 import ./sculpture { Sculpture, carve, could_reach_ground, could_supply, missing_squares }
 import ./silhouette { Silhouette, Square }
 
+// Every report begins with this, which is how a later run tells it from the designer's own file.
+pub const opening = "The hedge has "
+
 table title(view: View) -> Str {
   :front => "Front"
   :side  => "Side"
@@ -21,7 +24,7 @@ pub fn describe(sculpture: Sculpture, with_planting: Bool = false) -> Text {
 
   hedge = sculpture.hedge
   size = hedge.size().with_noun("cube", "cubes")
-  var report = "The hedge has {size}, in {hedge.piece_count().with_noun("piece", "pieces")}.\n"
+  var report = "{opening}{size}, in {hedge.piece_count().with_noun("piece", "pieces")}.\n"
   unlimited = hedge_without_limit(sculpture.plan)
   unclipped = sculpture.plan.unclipped()
   for placement in sculpture.plan.placements {
