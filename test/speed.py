@@ -1,0 +1,33 @@
+#!/usr/bin/env python3
+# Times large runs against their plain forms. It compares CPU times, so that neither the machine's
+# speed nor its other work should matter.
+import math
+import os
+import resource
+import subprocess
+from pathlib import Path
+
+
+def house(width):
+    return [("#" * (width - 2 * max(0, 24 - y))).center(width, ".") for y in range(96)]
+
+
+# Returns the report and the seconds that it took. A run is stopped once it has had its allowance.
+def run(drawings, options="", allowance=600):
+    names = ["front", "side", "top"][: len(drawings)]
+    for name, rows in zip(names, drawings):
+        Path(name).write_text("\n".join(rows))
+    before = os.times()
+    report = subprocess.check_output(
+        [os.environ["PROGRAM"], *names, *options.split()],
+        text=True,
+        preexec_fn=lambda: resource.setrlimit(resource.RLIMIT_CPU, [math.ceil(allowance)] * 2),
+    )
+    return report, sum(os.times()[2:4]) - sum(before[2:4])
+
+
+front, side = house(96), house(136)
+_, plain = run([front, side])
+for limit in [2, 50]:
+    report, _ = run([front, side], f"--overhang {limit}", 4 * plain)
+    assert report.count(": 0 of ") == 2
