@@ -87,14 +87,18 @@ fn Pattern.drawing(self, size: Int, edit rng: random.Rng) -> Text {
 
 // A search of the hedge allocates for each cube that it visits. So the bytes stand for the work,
 // and unlike the time, they don't depend on the machine's speed.
-fn bytes_per_cube(pattern: Pattern, views: Int, thickness: Thickness) -> Int {
+fn bytes_per_cube(pattern: Pattern, views: Int, thickness: Thickness, limit: Limit?) -> Int {
   var rng = random.new(1)
-  plan = Plan(drawings_of(List.filled_by(views, _ => pattern.drawing(32, edit rng))))
-  var hedge = Hedge.grow(plan.allowed_cubes())
+  plan = Plan(drawings_of(List.filled_by(views, _ => pattern.drawing(32, edit rng))), limit: limit)
+  var hedge = carve(plan).hedge
   cubes = hedge.size()
   sim.bytes_allocated(() => trim(edit hedge, plan, thickness)) / cubes
 }
 
 test "trimming does little work for each cube, whatever the shape and the thickness" {
-  expect bytes_per_cube(each(Pattern.all), each(2, 3), each(1, 4, 8)) < 12_000
+  expect bytes_per_cube(each(Pattern.all), each(2, 3), each(1, 4, 8), none) < 12_000
+}
+
+test "so it does under any limit" {
+  expect bytes_per_cube(each(Pattern.all), each(2, 3), each(1, 4), each(0, 1, 2, 12, 1000)) < 12_000
 }
