@@ -43,6 +43,9 @@ None.
 - `--overhang` and `--height`, like `--thickness`, refuse a number that's too large for a signed
   64-bit integer.
 - Amounts take a comma, as in "1,000 high". The numbers of rows, columns and layers don't.
+- Under any `--overhang`, even one that no cube comes near, trimming works from the top down. So a
+  solid part becomes upright posts, where with no limit it becomes a tangle. A looser limit may give
+  a larger hedge.
 - The same drawings and options always give the same hedge and frames.
 - If no cube can stand, the turntable is empty and every square is reported.
 - A run removes only report.txt and files named frame-NNNN.ppm, and refuses to start saving if one

@@ -217,8 +217,8 @@ giving a plain loop's result.
 - A `--height` that's as tall as both the front and the side leaves the report, the plan and the
   frames the same, byte for byte.
 - Trimming leaves no single cube that could still go, with or without a limit. It doesn't look for
-  the smallest possible hedge. With no limit, its work for each cube stays small, in a few shapes
-  and thicknesses. Under a limit, only the samples are timed.
+  the smallest possible hedge. Its work for each cube stays small, in a few shapes, thicknesses and
+  limits.
 - The frames show the hedge truly. A script reads the saved reveals back, and checks that their
   green squares are those of the drawings, less those in the report.
 - A drawing is never replaced by the output, and runs into one folder don't mix their frames. After

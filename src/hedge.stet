@@ -316,6 +316,12 @@ pub fn Hedge.cut_if_rest_stands(edit self, cube: Cube) -> Bool {
   claim @limit() == (old self).limit()
 
   rank = @ranks.get(cube) else return false
+
+  // The limit is asked first, since it keeps long loops in the hedge, which are slow to search.
+  if edit @overhangs is some(limited) and not limited.cut_if_rest_holds(cube, is_dry_run: true) {
+    return false
+  }
+
   if rank > 0 and cube.neighbors().any(neighbor => @hangs_from(neighbor, cube)) { return false }
 
   branch = @branch_of(cube)

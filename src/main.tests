@@ -868,7 +868,7 @@ test "a height has to be a whole number, 1 or more" with scenarios {
   })
 }
 
-test "a limit that no cube comes near changes nothing" with scenarios {
+test "a limit that no cube comes near changes nothing, if no cube is spare" with scenarios {
   with_drawings(() => {
     expect run_command("ell tee --plan --overhang {Int.max_value()}")
       == run_command("ell tee --plan")

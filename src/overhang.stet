@@ -68,19 +68,20 @@ pub fn Overhangs.new(room: Set<Cube>, limit: Limit) -> Overhangs {
 pub fn Overhangs.has(self, cube: Cube) -> Bool { @counts.has(cube) }
 
 // Removes the cube unless another would then exceed the limit. Only the cubes whose best ways all
-// led through it are counted again.
-pub fn Overhangs.cut_if_rest_holds(edit self, cube: Cube) -> Bool {
+// led through it are counted again. A dry run gives the same answer, but removes nothing.
+pub fn Overhangs.cut_if_rest_holds(edit self, cube: Cube, is_dry_run: Bool = false) -> Bool {
   require @has(cube)
   claim @limit == old @limit
   claim every other: Cube {
-    @has(other) == ((old self).has(other) and not (result and other == cube))
+    @has(other) == ((old self).has(other) and not (result and not is_dry_run and other == cube))
   }
 
   branch = take_branch(edit @counts, cube)
   rest = branch.keys().filter(other => other != cube)
   border = rest.flat_map(other => other.neighbors().filter(neighbor => @counts.has(neighbor)))
   settle(edit @counts, border, Set.of(rest), @limit)
-  if rest.all(other => @counts.has(other)) { return true }
+  rest_holds = rest.all(other => @counts.has(other))
+  if rest_holds and not is_dry_run { return true }
 
   prove every other: Cube {
     branch.has(other) or @counts.get(other) == (old @counts).get(other)
@@ -95,7 +96,7 @@ pub fn Overhangs.cut_if_rest_holds(edit self, cube: Cube) -> Bool {
   }
 
   proof sound_if_restored(old @counts, @counts, @limit)
-  false
+  rest_holds
 }
 
 // Whether each of the whole's counts is in just one of the two parts, which have no others.

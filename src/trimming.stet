@@ -54,6 +54,10 @@ pub fn trim(edit hedge: Hedge, plan: Plan, thickness: Thickness) {
   var order = hedge.cubes(), rng = random.new(1)
   rng.shuffle(edit order)
 
+  // Under a limit, a cut has to recount all that the cube held up. That's little if the layers
+  // above it are already thin, so they go first, each in its random order.
+  if hedge.limit() is not none { order.sort_by_int(cube => -cube.z) }
+
   // Quick cuts do nearly all of the work, which leaves a small hedge for the thorough ones.
   sweep(edit hedge, order, plan, thickness, is_thorough: false)
   loop {
