@@ -58,3 +58,9 @@ rabbit, teapot, heart = [
 _, plain = run(enlarged([rabbit, teapot, heart], 4))
 report, _ = run(enlarged([rabbit, with_gap(teapot, 7), heart], 4), "", 2 * plain)
 assert report.startswith("The hedge has 26,393 cubes")
+
+# slow/wide_search.sh tries this at the widest shift.
+doubled = enlarged([rabbit, teapot, heart], 2)
+_, plain = run(doubled, "--shift 6")
+report, _ = run(doubled, "--shift 6 --height 24", 2 * plain)
+assert report.startswith("The hedge has 4,825 cubes")
