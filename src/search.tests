@@ -1,3 +1,4 @@
+import sim
 import ./model { Sketch, SmallHeight, SmallLimit, Stencil }
 import ./samples { Nudge, drawings_of, stencils_of, texts_of, three, two }
 
@@ -111,4 +112,26 @@ test "no layout within reach does better in the model" (
   }
 
   expect found == fewest
+}
+
+const tree_size = 24
+
+// A crown on a trunk, or from above just the crown. A gap cuts off a part of the crown, which
+// floats.
+fn tree(view: Int, has_gap: Bool) -> Text {
+  var rows = List.filled(tree_size, "#".repeat(tree_size))
+  if view < 2 { rows[tree_size - 1] = ".".repeat(8) + "#".repeat(8) }
+  if has_gap { rows[4] = "" }
+  rows.join("\n")
+}
+
+// Scoring a layout allocates for all that it reaches, so the bytes stand for the work.
+fn bytes_per_square(gap_in: Int?, limit: Limit?, max_height: Height?) -> Int {
+  drawings = drawings_of(List.filled_by(3, view => tree(view, gap_in == view)))
+  bytes = sim.bytes_allocated(() => { _ = best_plan(drawings, 2, true, limit, max_height) })
+  bytes / layouts(drawings, 2, true).size / (3 * tree_size * tree_size)
+}
+
+test "the search does little work for each square of a layout, however squares are lost" {
+  expect bytes_per_square(each(none, 0, 1, 2), each(none, 4), each(none, 16)) < 120
 }
