@@ -27,6 +27,25 @@ pub fn thicket(seed: u16) -> Set<Place> {
   Set.of(List.filled_by(125, i => (i % 5, i / 5 % 5, i / 25)).filter(_ => rng.below(2) == 0))
 }
 
+// Narrow drawings that are one to three words of 64 layers high. Their posts break off and start
+// again, so that ways climb and descend from one word to another.
+pub fn towers(seed: u16) -> Drawings {
+  var rng = random.new(seed), texts = List<Text>()
+  height = [63, 64, 65, 70, 128, 129, 140][rng.below(7)]
+  rarity = [4, 20, 100][rng.below(3)]
+  for rows in [height, height, 4][..2 + rng.below(2)] {
+    var row = [true; 4], text = ""
+    for _ in 0..rows {
+      text += row.map(is_filled => if is_filled { "#" } else { "." }).join("") + "\n"
+      for edit is_filled in row { is_filled = rng.below(if is_filled { rarity } else { 3 }) > 0 }
+    }
+
+    texts.push(text)
+  }
+
+  drawings_of(texts)
+}
+
 // Returns the text of two or three drawings, or none if one of them is blank.
 pub fn texts_of(front: Sketch, side: Sketch, top: Sketch?) -> List<Text>? {
   var texts: List<Text> = [front.text(), side.text()]
