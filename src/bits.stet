@@ -43,11 +43,15 @@ pub fn either(a: u64, b: u64) -> u64 {
 
 // Returns the places that are set in any of the words from 0 to `count - 1`.
 pub inline fn union(count: Int, word_at: pure fn(Int) -> u64) -> u64 {
-  claim every at: Int { is_set(result, at) == any i in 0..count { is_set(word_at(i), at) } }
+  claim every at: Int {
+    is_set(result, at) == any i in 0..count { is_set(word_at(i), at) }
+  }
 
   var all = u64(0)
   for next in 0..count {
-    invariant every at: Int { is_set(all, at) == any i in 0..next { is_set(word_at(i), at) } }
+    invariant every at: Int {
+      is_set(all, at) == any i in 0..next { is_set(word_at(i), at) }
+    }
 
     all = either(all, word_at(next))
   }

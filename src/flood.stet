@@ -1,257 +1,261 @@
-// Scores a plan for the search, by flooding a dense grid from the ground up.
+// Scores a plan for the search, by flooding its block from the ground up, 64 layers at a time.
 part proofs/rounds
 
+import ./bits
 import ./cubes { Cube, touches }
 import ./overhang { permits }
-import ./plan { Placement, Plan, fits, fitting, lines_up }
-import ./sculpture { could_stand, could_supply, fewest_missing }
-import ./silhouette { Square }
+import ./plan { Placement, Plan, fits, fitting }
+import ./sculpture { could_stand, could_supply, fewest_missing, fewest_missing_from }
+import ./stacks { Solid, Stack }
 import ./ways { is_directly_on, overhangs_at_most }
 
 // Gives what `carve(plan).missing_count()` does, many times faster, since it builds no hedge.
 pub fn quick_missing_count(plan: Plan) -> Int {
   claim result == fewest_missing(plan)
 
-  is_reached = flood(plan)
-  plan.placements.sum(placement => {
-    placement.silhouette.squares()
-      .count(square => not is_supplied(plan, is_reached, placement, square))
-  })
+  standing = flood(plan)
+  plan.placements.sum(placement => missing_from(plan, standing, placement))
 }
 
-spec fn has_reached(plan: Plan, is_reached: [Bool], cube: Cube) -> Bool {
-  plan.block.has(cube) and is_reached.get(plan.block.number_of(cube)) == true
+fn missing_from(plan: Plan, standing: Solid, placement: Placement) -> Int {
+  proved require every cube: Cube { standing.has(cube) == could_stand(plan, cube) }
+  claim result == fewest_missing_from(plan, placement)
+
+  shown = standing.flattened(placement.view)
+  placement.silhouette.squares()
+    .count(square => not shown.has(placement.view.cube_at(placement.spot_of(square), 0)))
 }
 
-spec fn is_flooded(plan: Plan, is_reached: [Bool]) -> Bool {
-  every cube: Cube {
-    has_reached(plan, is_reached, cube) == could_stand(plan, cube)
-  }
+// `open` has the cubes that fit, and that the flood has yet to reach.
+spec fn has_reached(plan: Plan, open: Solid, cube: Cube) -> Bool {
+  fits(plan, cube) and not open.has(cube)
 }
 
-inline fn is_supplied(
-  plan: Plan,
-  is_reached: [Bool],
-  placement: Placement,
-  square: Square,
-) -> Bool {
-  proved require is_flooded(plan, is_reached)
-  claim result == could_supply(plan, placement, square)
+spec fn is_flooded(plan: Plan, open: Solid) -> Bool {
+  every cube: Cube { has_reached(plan, open, cube) == could_stand(plan, cube) }
+}
 
-  spot = placement.spot_of(square)
-  for along in 0..plan.block.length_along(placement.view) {
-    invariant every cube: Cube {
-      if has_reached(plan, is_reached, cube) and lines_up(placement, cube, square) {
-        placement.view.along_of(cube) >= along
-      }
-    }
-
-    cube = placement.view.cube_at(spot, along)
-    if plan.block.has(cube) and is_reached[plan.block.index_of(cube)] { return true }
-  }
-
-  false
+spec fn is_tip(tips: [Stack], cube: Cube) -> Bool {
+  any tip in tips { tip.has(cube) }
 }
 
 // Whether all that's reached overhangs by no more than this, and the tips have been reached.
-spec fn is_sound(plan: Plan, is_reached: [Bool], tips: [Cube], overhang: Int) -> Bool {
+spec fn is_sound(plan: Plan, open: Solid, tips: [Stack], overhang: Int) -> Bool {
   (every cube: Cube {
-    if has_reached(plan, is_reached, cube) { overhangs_at_most(fitting(plan), cube, overhang) }
-  }) and every tip in tips { has_reached(plan, is_reached, tip) }
+    if has_reached(plan, open, cube) { overhangs_at_most(fitting(plan), cube, overhang) }
+  })
+    and (every cube: Cube {
+      if is_tip(tips, cube) { has_reached(plan, open, cube) }
+    })
+    and every cube: Cube {
+      if open.has(cube) { fits(plan, cube) }
+    }
 }
 
-spec fn has_spread(plan: Plan, is_reached: [Bool], cube: Cube) -> Bool {
+spec fn has_spread(plan: Plan, open: Solid, cube: Cube) -> Bool {
   every other: Cube {
-    if touches(cube, other) and fits(plan, other) { has_reached(plan, is_reached, other) }
+    if touches(cube, other) and fits(plan, other) { has_reached(plan, open, other) }
   }
 }
 
 // Whether the cube has been reached, if it fits directly on one that has.
-spec fn has_climbed_to(plan: Plan, is_reached: [Bool], cube: Cube) -> Bool {
+spec fn has_climbed_to(plan: Plan, open: Solid, cube: Cube) -> Bool {
   every below: Cube {
-    if is_directly_on(cube, below) and has_reached(plan, is_reached, below) and fits(plan, cube) {
-      has_reached(plan, is_reached, cube)
+    if is_directly_on(cube, below) and has_reached(plan, open, below) and fits(plan, cube) {
+      has_reached(plan, open, cube)
     }
   }
 }
 
-spec fn has_climbed(plan: Plan, is_reached: [Bool]) -> Bool {
-  every cube: Cube { has_climbed_to(plan, is_reached, cube) }
+spec fn has_climbed(plan: Plan, open: Solid) -> Bool {
+  every cube: Cube { has_climbed_to(plan, open, cube) }
 }
 
 // Whether all that overhangs by no more than this has been reached.
-spec fn is_complete(plan: Plan, is_reached: [Bool], overhang: Int) -> Bool {
+spec fn is_complete(plan: Plan, open: Solid, overhang: Int) -> Bool {
   every cube: Cube {
-    if overhangs_at_most(fitting(plan), cube, overhang) { has_reached(plan, is_reached, cube) }
+    if overhangs_at_most(fitting(plan), cube, overhang) { has_reached(plan, open, cube) }
   }
 }
 
-spec fn has_every_foot(plan: Plan, is_reached: [Bool]) -> Bool {
+spec fn has_every_foot(plan: Plan, open: Solid) -> Bool {
   every cube: Cube {
-    if fits(plan, cube) and cube.z == 0 { has_reached(plan, is_reached, cube) }
+    if fits(plan, cube) and cube.z == 0 { has_reached(plan, open, cube) }
   }
 }
 
 // Whether just the cubes within this overhang have been reached, and only the tips have yet to
 // spread.
-spec fn is_flooded_to(plan: Plan, is_reached: [Bool], tips: [Cube], overhang: Int) -> Bool {
-  is_sound(plan, is_reached, tips, overhang)
-    and is_complete(plan, is_reached, overhang)
-    and has_every_foot(plan, is_reached)
-    and has_climbed(plan, is_reached)
+spec fn is_flooded_to(plan: Plan, open: Solid, tips: [Stack], overhang: Int) -> Bool {
+  is_sound(plan, open, tips, overhang)
+    and is_complete(plan, open, overhang)
+    and has_every_foot(plan, open)
+    and has_climbed(plan, open)
     and every cube: Cube {
-      if has_reached(plan, is_reached, cube) {
-        tips.has(cube) or has_spread(plan, is_reached, cube)
-      }
+      if has_reached(plan, open, cube) { is_tip(tips, cube) or has_spread(plan, open, cube) }
     }
 }
 
-// Marks the cubes of the block that could stand.
-fn flood(plan: Plan) -> List<Bool> {
-  claim is_flooded(plan, result)
+// Returns the cubes that could stand.
+fn flood(plan: Plan) -> Solid {
+  claim every cube: Cube { result.has(cube) == could_stand(plan, cube) }
 
   block = plan.block
-  var is_reached = List.filled(block.volume(), false), tips = List<Cube>()
+  room = Solid.fitting(plan)
+  var open = copy room, tips = List<Stack>()
   for y in 0..block.depth {
     for x in 0..block.width {
-      invariant is_sound(plan, is_reached, tips, 0) and has_climbed(plan, is_reached)
+      invariant is_sound(plan, open, tips, 0) and has_climbed(plan, open)
       invariant every cube: Cube {
-        if has_reached(plan, is_reached, cube) { tips.has(cube) }
+        if has_reached(plan, open, cube) { is_tip(tips, cube) }
       }
 
       invariant every cube: Cube {
         if fits(plan, cube) and cube.z == 0 and (cube.y, cube.x) < (y, x) {
-          has_reached(plan, is_reached, cube)
+          has_reached(plan, open, cube)
         }
       }
 
-      foot = Cube { x, y, z: 0 }
-      prove if fits(plan, foot) { overhangs_at_most(fitting(plan), foot, 0) } by {
-        ways.borne_by_ground(fitting(plan), foot, 0)
+      foot = Stack { x, y, tier: 0, word: bits.only(0) }
+      prove is_borne(plan, foot, 0) by {
+        if fits(plan, Cube { x, y, z: 0 }) {
+          ways.borne_by_ground(fitting(plan), Cube { x, y, z: 0 }, 0)
+        }
       }
 
-      climb_from(foot, plan, edit is_reached, edit tips, 0)
+      climb_from(foot, plan, edit open, edit tips, 0)
     }
   }
 
-  proof round_is_complete(plan, is_reached, 0)
+  proof round_is_complete(plan, open, 0)
   var overhang = 0
   while not tips.is_empty() and plan.limit != overhang {
     // Each round reaches the cubes of the next overhang, so the flood can stop at the limit.
-    invariant is_flooded_to(plan, is_reached, tips, overhang)
+    invariant is_flooded_to(plan, open, tips, overhang)
 
     overhang += 1
-    widen(plan, edit is_reached, edit tips, overhang)
+    widen(plan, edit open, edit tips, overhang)
   }
 
-  proof flood_is_over(plan, is_reached, tips, overhang)
-  is_reached
+  proof flood_is_over(plan, open, tips, overhang)
+  room.without(open)
 }
 
 // Reaches the cubes that overhang by just this much, which become the tips.
-inline fn widen(plan: Plan, edit is_reached: [Bool], edit tips: List<Cube>, overhang: Int) {
-  proved require is_flooded_to(plan, is_reached, tips, overhang - 1)
-  claim is_flooded_to(plan, is_reached, tips, overhang)
+inline fn widen(plan: Plan, edit open: Solid, edit tips: List<Stack>, overhang: Int) {
+  proved require is_flooded_to(plan, open, tips, overhang - 1)
+  claim is_flooded_to(plan, open, tips, overhang)
 
   prove every cube: Cube {
-    if has_reached(plan, is_reached, cube) { overhangs_at_most(fitting(plan), cube, overhang) }
+    if has_reached(plan, open, cube) { overhangs_at_most(fitting(plan), cube, overhang) }
   }
 
   edge = replace(edit tips, [])
   for done, tip in edge {
-    invariant has_advanced(plan, old is_reached, [], is_reached, tips)
-    invariant every cube in edge[..done] { has_spread(plan, is_reached, cube) }
+    invariant has_advanced(plan, old open, [], open, tips)
+    invariant every cube: Cube {
+      if is_tip(edge[..done], cube) { has_spread(plan, open, cube) }
+    }
 
-    spread(tip, plan, edit is_reached, edit tips, overhang)
+    spread(tip, plan, edit open, edit tips, overhang)
   }
 
-  proof round_is_complete(plan, is_reached, overhang)
+  proof round_is_complete(plan, open, overhang)
 }
 
 // Whether no mark or tip is lost, and each cube that's newly reached is a tip.
 spec fn has_advanced(
   plan: Plan,
-  was_reached: [Bool],
-  old_tips: [Cube],
-  is_reached: [Bool],
-  tips: [Cube],
+  was_open: Solid,
+  old_tips: [Stack],
+  open: Solid,
+  tips: [Stack],
 ) -> Bool {
   (every tip in old_tips { tips.has(tip) }) and every cube: Cube {
-    if has_reached(plan, was_reached, cube) {
-      has_reached(plan, is_reached, cube)
+    if has_reached(plan, was_open, cube) {
+      has_reached(plan, open, cube)
     } else {
-      not has_reached(plan, is_reached, cube) or tips.has(cube)
+      not has_reached(plan, open, cube) or is_tip(tips, cube)
     }
   }
 }
 
-inline fn spread(
-  tip: Cube,
-  plan: Plan,
-  edit is_reached: [Bool],
-  edit tips: List<Cube>,
-  overhang: Int,
-) {
-  proved require is_sound(plan, is_reached, tips, overhang)
-    and has_climbed(plan, is_reached)
-    and overhangs_at_most(fitting(plan), tip, overhang - 1)
-  claim is_sound(plan, is_reached, tips, overhang)
-    and has_climbed(plan, is_reached)
-    and has_spread(plan, is_reached, tip)
-  claim has_advanced(plan, old is_reached, old tips, is_reached, tips)
-
-  neighbors = tip.neighbors()
-  for done, cube in neighbors {
-    invariant every other in neighbors[..done] {
-      if fits(plan, other) { has_reached(plan, is_reached, other) }
+inline fn spread(tip: Stack, plan: Plan, edit open: Solid, edit tips: List<Stack>, overhang: Int) {
+  proved require is_sound(plan, open, tips, overhang)
+    and has_climbed(plan, open)
+    and every cube: Cube {
+      if tip.has(cube) {
+        has_reached(plan, open, cube) and overhangs_at_most(fitting(plan), cube, overhang - 1)
+      }
     }
 
-    prove if fits(plan, cube) { overhangs_at_most(fitting(plan), cube, overhang) } by {
-      ways.borne_by(fitting(plan), tip, cube, overhang)
-    }
-
-    climb_from(cube, plan, edit is_reached, edit tips, overhang)
+  claim is_sound(plan, open, tips, overhang) and has_climbed(plan, open) and every cube: Cube {
+    if tip.has(cube) { has_spread(plan, open, cube) }
   }
-}
 
-// Reaches the cube and those straight above it, which overhang by no more than it does.
-inline fn climb_from(
-  start: Cube,
-  plan: Plan,
-  edit is_reached: [Bool],
-  edit tips: List<Cube>,
-  overhang: Int,
-) {
-  proved require is_sound(plan, is_reached, tips, overhang)
-    and has_climbed(plan, is_reached)
-    and (not fits(plan, start) or overhangs_at_most(fitting(plan), start, overhang))
-  claim is_sound(plan, is_reached, tips, overhang)
-    and has_climbed(plan, is_reached)
-    and has_advanced(plan, old is_reached, old tips, is_reached, tips)
-  claim if fits(plan, start) { has_reached(plan, is_reached, start) }
+  claim has_advanced(plan, old open, old tips, open, tips)
 
-  var cube = start
-  while plan.block.has(cube) and not is_reached[plan.block.index_of(cube)] and plan.allows(cube) {
-    invariant cube == start or has_reached(plan, is_reached, start)
-    invariant if fits(plan, cube) { overhangs_at_most(fitting(plan), cube, overhang) }
-    invariant every other: Cube { other == cube or has_climbed_to(plan, is_reached, other) }
+  steps = tip.steps()
+  for done, step in steps {
+    invariant is_sound(plan, open, tips, overhang) and has_climbed(plan, open)
+    invariant has_advanced(plan, old open, old tips, open, tips)
+    invariant every other in steps[..done] { has_filled(plan, open, other) }
 
-    is_reached[plan.block.index_of(cube)] = true
-    tips.push(cube)
-
-    // That marks no other cube.
-    prove every other: Cube {
-      if plan.block.has(other) and plan.block.number_of(other) == plan.block.number_of(cube) {
-        other == cube
+    prove every cube: Cube {
+      every from: Cube {
+        if tip.has(from) and touches(from, cube) and fits(plan, cube) {
+          overhangs_at_most(fitting(plan), cube, overhang)
+        }
       }
     } by {
-      cubes.numbers_differ(plan.block, other, cube)
+      ways.borne_by(fitting(plan), from, cube, overhang)
     }
 
-    spec below = cube
-    cube.z += 1
-    prove if fits(plan, cube) { overhangs_at_most(fitting(plan), cube, overhang) } by {
-      ways.borne_by(fitting(plan), below, cube, overhang)
-    }
+    climb_from(step, plan, edit open, edit tips, overhang)
+  }
+}
+
+// Whether each of the stack's cubes that fits has been reached.
+spec fn has_filled(plan: Plan, open: Solid, stack: Stack) -> Bool {
+  every cube: Cube {
+    if stack.has(cube) and fits(plan, cube) { has_reached(plan, open, cube) }
+  }
+}
+
+// Whether each of the stack's cubes that fits overhangs by no more than this.
+spec fn is_borne(plan: Plan, stack: Stack, overhang: Int) -> Bool {
+  every cube: Cube {
+    if stack.has(cube) and fits(plan, cube) { overhangs_at_most(fitting(plan), cube, overhang) }
+  }
+}
+
+// Reaches the cubes and those straight above them, which overhang by no more than they do.
+inline fn climb_from(
+  start: Stack,
+  plan: Plan,
+  edit open: Solid,
+  edit tips: List<Stack>,
+  overhang: Int,
+) {
+  proved require is_sound(plan, open, tips, overhang)
+    and has_climbed(plan, open)
+    and is_borne(plan, start, overhang)
+  claim is_sound(plan, open, tips, overhang)
+    and has_climbed(plan, open)
+    and has_advanced(plan, old open, old tips, open, tips)
+  claim has_filled(plan, open, start)
+
+  var seeds = start
+  loop {
+    invariant is_sound(plan, open, tips, overhang) and is_borne(plan, seeds, overhang)
+    invariant has_advanced(plan, old open, old tips, open, tips)
+    invariant seeds == start or has_filled(plan, open, start)
+    invariant every cube: Cube { seeds.has(cube) or has_climbed_to(plan, open, cube) }
+
+    reached = open.take_upward(seeds)
+    if bits.is_empty(reached.word) { return }
+    proof climb_is_free(plan, seeds, reached, overhang)
+    tips.push(reached)
+    seeds = reached.step_up()
   }
 }

@@ -37,7 +37,9 @@ pub fn towers(seed: u16) -> Drawings {
     var row = [true; 4], text = ""
     for _ in 0..rows {
       text += row.map(is_filled => if is_filled { "#" } else { "." }).join("") + "\n"
-      for edit is_filled in row { is_filled = rng.below(if is_filled { rarity } else { 3 }) > 0 }
+      for edit is_filled in row {
+        is_filled = rng.below(if is_filled { rarity } else { 3 }) > 0
+      }
     }
 
     texts.push(text)

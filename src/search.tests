@@ -1,6 +1,6 @@
 import sim
 import ./model { Sketch, SmallHeight, SmallLimit, Stencil }
-import ./samples { Nudge, drawings_of, stencils_of, texts_of, three, two }
+import ./samples { Nudge, drawings_of, stencils_of, texts_of, three, towers, two }
 
 test "drawings that already fit are left as they are" {
   expect best_plan(three("#./##", "#./##", "##/##"), 4, true).layout == Layout {}
@@ -70,6 +70,17 @@ test "the quick count is the same as carving's" (
   texts = texts_of(front, side, top) else return
   plan = Plan(drawings_of(texts), nudge.layout(), each(none, most), each(none, layers))
   expect quick_missing_count(plan) == carve(plan).missing_count()
+}
+
+test "so it is in a hedge that's more than one word of layers high" (seed: u16, nudge: Nudge) {
+  plan = Plan(towers(seed), nudge.layout(), each(none, 0, 3, 20))
+  expect quick_missing_count(plan) == carve(plan).missing_count()
+}
+
+test "a way may come down from one word of layers to the next, a step at a time" {
+  hook = two("###/" + "#.#/".repeat(138) + "#..", "#/".repeat(140))
+  limit = each(0..=141)
+  expect quick_missing_count(Plan(hook, limit: limit)) == max(140 - limit, 0)
 }
 
 fn model_missing_count(stencils: [Stencil], limit: Limit?, max_height: Height?) -> Int {
