@@ -229,7 +229,10 @@ pub fn Plan.allows(self, cube: Cube) -> Bool {
 pub fn Plan.has_conflict(self, placement: Placement, square: Square) -> Bool {
   claim result == not any cube: Cube { fits(self, cube) and lines_up(placement, cube, square) }
 
+  // Under a low height, most squares miss the block altogether, and need no walk through it.
   spot = placement.spot_of(square)
+  if not @block.has(placement.view.cube_at(spot, 0)) { return true }
+
   for along in 0..@block.length_along(placement.view) {
     invariant every cube: Cube {
       if fits(self, cube) and lines_up(placement, cube, square) {

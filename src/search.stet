@@ -62,9 +62,16 @@ pub fn best_plan(
   to_beat = carve(as_drawn).missing_count()
   if to_beat == 0 { return as_drawn }
 
+  // Each square in conflict takes a walk through the block to find. So unless few will rule a
+  // layout out, as when the drawings nearly agree, it's quicker to flood every layout.
+  square_count = as_drawn.placements.sum(placement => placement.silhouette.squares().size)
+  is_close = 20 * to_beat < square_count
+
   candidates = layouts(drawings, reach, may_mirror)
-  scores =
-    parallel.map(candidates, layout => score_of(drawings, layout, limit, max_height, to_beat))
+  scores = parallel.map(
+    candidates,
+    layout => score_of(drawings, layout, limit, max_height, to_beat, is_close),
+  )
   winner = scores.find_min_by(score => score) else panic("there's always the layout as drawn")
   best = Plan(drawings, candidates[winner], limit, max_height)
   if carve(best).missing_count() < to_beat { best } else { as_drawn }
@@ -77,14 +84,16 @@ fn score_of(
   limit: Limit?,
   max_height: Height?,
   to_beat: Int,
+  is_close: Bool,
 ) -> Int {
   claim min(result, to_beat)
     == min(fewest_missing(Plan(drawings, layout, limit, max_height)), to_beat)
 
   plan = Plan(drawings, layout, limit, max_height)
 
-  // A square in conflict is sure to be missing, which rules out most layouts quickly.
-  if has_conflicts(plan, at_least: to_beat) { to_beat } else { quick_missing_count(plan) }
+  // A square in conflict is sure to be missing.
+  if is_close and has_conflicts(plan, at_least: to_beat) { return to_beat }
+  quick_missing_count(plan)
 }
 
 fn has_conflicts(plan: Plan, at_least: Int) -> Bool {
