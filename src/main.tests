@@ -559,6 +559,100 @@ test "a clipped hedge keeps its thickness" with scenarios {
   )
 }
 
+test "a solid house keeps its thickness under a limit" with scenarios {
+  check_printed(
+    [".#./###/###", ".#./###/###"],
+    "--overhang 2 --thickness 3 --plan",
+    """
+      The hedge has 19 cubes, in 1 piece.
+
+      Front: 0 of 7 squares missing
+
+      Side: 0 of 7 squares missing
+
+      Plan: 3 wide, 3 deep, 3 high
+        It needs 9 plants. Its longest overhang is 0.
+
+      Layer 1: 9 cubes
+          ###
+          ###
+          ###
+
+      Layer 2: 9 cubes
+          ###
+          ###
+          ###
+
+      Layer 3: 1 cube
+          ...
+          .#.
+          ...
+
+      """,
+  )
+}
+
+test "a floating roof is reported, and moves no drawing" with scenarios {
+  check_printed(
+    [".#./.../###/###", "#./##/##/##", "###/###"],
+    "--thickness 4 --shift 2",
+    """
+      The hedge has 12 cubes, in 1 piece.
+
+      Front: 1 of 7 squares missing
+          .?.
+          ...
+          ###
+          ###
+        row 1, column 2: its cubes would float
+
+      Side: 3 of 7 squares missing
+          ?.
+          ??
+          ##
+          ##
+        row 1, column 1: its cubes would float
+        row 2, column 1: its cubes would spoil another view
+        row 2, column 2: its cubes would spoil another view
+
+      Top: 0 of 6 squares missing
+
+      """,
+  )
+}
+
+test "the widest search sinks a crown under the height" with scenarios {
+  check_printed(
+    ["#####/#####/..#../..#../..#..", "#/#/#/#/#"],
+    "--height 2 --shift 16",
+    """
+      The hedge has 10 cubes, in 1 piece.
+
+      Front: 3 of 13 squares missing
+        It's sunk 3 rows into the ground.
+          #####
+          #####
+          ..?..
+          ..?..
+          ..?..
+        row 3, column 3: it's below the ground
+        row 4, column 3: it's below the ground
+        row 5, column 3: it's below the ground
+
+      Side: 3 of 5 squares missing
+          ?
+          ?
+          ?
+          #
+          #
+        row 1, column 1: its cubes would spoil another view
+        row 2, column 1: its cubes would spoil another view
+        row 3, column 1: its cubes would spoil another view
+
+      """,
+  )
+}
+
 const small = "--size 16 --turn 2 --pause 3"
 
 fn frame(number: Int) -> List<u8>? { read_file_bytes("a/b/frame-{number.zero_pad(4)}.ppm") }
