@@ -48,11 +48,28 @@ just the report, which lists each square that couldn't be supplied:
 | `--pause FRAMES` | 12 | The frames that each reveal is held for |
 
 It exits with 0 even if squares are missing, with 2 for a bad drawing or option, with 3 if the
-output can't be written, and with 141 if a pipe's reader goes away. On four cores, the samples take
-about 2 seconds and make up to 60 MB of frames. Drawings four times as wide and high take about 7
-seconds, even with `--thickness 16`, or about 30 with a low `--overhang`. That rules out fewer
-layouts early, so with it, `--shift 16` takes the three samples about 20 seconds. A low `--height`
-slows the search about as much.
+output can't be written, and with 141 if a pipe's reader goes away. The samples make up to 60 MB of
+frames.
+
+Nothing limits a drawing's size. The time and the memory grow with the block's volume, and depend on
+the shapes too, so these times hold only for the drawings that they name. They're rough, and for
+four cores. The house is solid, 96 high, 96 wide and 136 deep, like the block of the samples at four
+times their size, and test/speed.py draws it.
+
+| Drawings | Options | Seconds |
+|-|-|-|
+| The three samples | `--out frames` | 2 |
+| The three samples | `--shift 16 --overhang 2` | 7 |
+| The three samples at twice their size | `--shift 16`, with or without `--height 24` | 35 |
+| The three samples at four times | none | 7 |
+| The same, with a gap under the teapot's lid | none | 3 |
+| The rabbit and the teapot at four times | `--thickness 16` | 7 |
+| The house | none, or any `--overhang` | 7 |
+| The house and a solid top, with or without a gap under the roof | none | 8 |
+| The house | `--thickness 16` | 40 |
+
+Drawings that lose no square as they're given need no search. Otherwise, with three drawings, the
+number of layouts to try grows with the fourth power of `--shift`.
 
 ## The output folder
 
@@ -219,6 +236,8 @@ giving a plain loop's result.
 - Trimming leaves no single cube that could still go, with or without a limit. It doesn't look for
   the smallest possible hedge. Its work for each cube stays small, in a few shapes, thicknesses and
   limits.
+- The search's work for each square of a layout stays small, with a floating part, a limit or a
+  height. A script times large runs of each kind against their plain forms.
 - The frames show the hedge truly. A script reads the saved reveals back, and checks that their
   green squares are those of the drawings, less those in the report.
 - A drawing is never replaced by the output, and runs into one folder don't mix their frames. After
