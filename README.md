@@ -63,7 +63,7 @@ times their size, and test/speed.py draws it.
 | The three samples at twice their size | `--shift 16`, with or without `--height 24` | 35 |
 | The three samples at four times | none | 7 |
 | The same, with a gap under the teapot's lid | none | 3 |
-| The rabbit and the teapot at four times | `--thickness 16` | 7 |
+| The rabbit and the teapot at four times | `--thickness 16` | 4 |
 | The house | none, or any `--overhang` | 7 |
 | The house and a solid top, with or without a gap under the roof | none | 8 |
 | The house | `--thickness 16` | 40 |
@@ -75,7 +75,7 @@ number of layouts to try grows with the fourth power of `--shift`.
 
 An ordinary file named report.txt is an earlier run's only if it begins with "The hedge has ". If it
 doesn't, even if it's empty, the run names it, changes nothing in the folder and exits with 2, as it
-does when a drawing is in the way. A link of that name is replaced, and what it leads to is kept.
+does when a drawing is in the way. If it's a link, what it leads to isn't written over.
 Frames are told by name alone, so any frame-NNNN.ppm is removed, whoever made it. The last film goes
 first, so a run that fails to save may already have removed it.
 
@@ -220,8 +220,8 @@ These hold for any drawings and options, in every run that finishes.
   each drawing, that the output won't replace it. That check's answer is only tested.
 
 The claims share a few small definitions with the code: whether a hedge, a block or a scene has a
-cube, where a cube appears in a view, a drawing's width and height, and the paths of the output
-folder and its files. Those are only tested. The proofs rely on Stet's library, and on parallel work
+cube, where a cube appears in a view, a drawing's width and height, and the names of the output's
+files. Those are only tested. The proofs rely on Stet's library, and on parallel work
 giving a plain loop's result.
 
 ## What's only tested

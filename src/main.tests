@@ -909,7 +909,8 @@ test "notes that are written while a run saves its film survive too" with scenar
   })
 }
 
-test "a link or an empty folder named report.txt is replaced, whatever it leads to" with scenarios {
+test "a link or an empty folder named report.txt is replaced, but not what the link leads to"
+    with scenarios {
   target: Path? = each(none, "notes.txt", "lost.txt")
   with_drawings(() => {
     write_file("a/notes.txt", "my notes")
