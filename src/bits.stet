@@ -18,7 +18,6 @@ pub fn has(word: u64, at: Int) -> Bool {
 pub fn is_empty(word: u64) -> Bool {
   claim result == not any at: Int { is_set(word, at) }
 
-  prove word == 0 or is_set(word, word.trailing_zeros())
   word == 0
 }
 
@@ -48,14 +47,7 @@ pub inline fn union(count: Int, word_at: pure fn(Int) -> u64) -> u64 {
   }
 
   var all = u64(0)
-  for next in 0..count {
-    invariant every at: Int {
-      is_set(all, at) == any i in 0..next { is_set(word_at(i), at) }
-    }
-
-    all = either(all, word_at(next))
-  }
-
+  for next in 0..count { all = either(all, word_at(next)) }
   all
 }
 

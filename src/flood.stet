@@ -248,7 +248,6 @@ inline fn climb_from(
   var seeds = start
   loop {
     invariant is_sound(plan, open, tips, overhang) and is_borne(plan, seeds, overhang)
-    invariant has_advanced(plan, old open, old tips, open, tips)
     invariant seeds == start or has_filled(plan, open, start)
     invariant every cube: Cube { seeds.has(cube) or has_climbed_to(plan, open, cube) }
 

@@ -4,7 +4,8 @@ import ./cubes { Block, Cube, View, touches }
 import ./plan { Placement, Plan, fits, is_inside }
 import ./ways { is_directly_on }
 
-// Some of the cubes over one square of the ground, in one tier of 64 layers.
+// Some of the cubes over one square of the ground, in one tier of 64 layers. A step down can lead
+// to tier -1, and the upper bound keeps each cube's z in an Int.
 pub data Stack { x: Int, y: Int, tier: Int, word: u64 } where -1 <= tier <= 1 << 56
 
 pub spec fn Stack.has(self, cube: Cube) -> Bool {

@@ -63,7 +63,6 @@ proof fn climb_bears(plan: Plan, seeds: Stack, reached: Stack, overhang: Int, cu
 
   if not seeds.has(cube) {
     spec below = Cube { ..cube, z: cube.z - 1 }
-    prove reached.has(below)
     climb_bears(plan, seeds, reached, overhang, below)
     ways.borne_by(fitting(plan), below, cube, overhang)
   }
