@@ -75,7 +75,8 @@ number of layouts to try grows with the fourth power of `--shift`.
 
 An ordinary file named report.txt is an earlier run's only if it begins with "The hedge has ". If it
 doesn't, even if it's empty, the run names it, changes nothing in the folder and exits with 2, as it
-does when a drawing is in the way. If it's a link, what it leads to isn't written over.
+does when a drawing is in the way. If report.txt is a link, what it leads to isn't written over.
+
 Frames are told by name alone, so any frame-NNNN.ppm is removed, whoever made it. The last film goes
 first, so a run that fails to save may already have removed it.
 
