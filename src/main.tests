@@ -6,21 +6,11 @@ import server/scenarios {
   CommandResult, check_concurrent, read_file, read_file_bytes, run_command, start_command,
   write_file,
 }
+import ./command/helpers {
+  check_printed, names_in, refusal, saved_in, tiny_film, with_drawings, write_drawings,
+}
 import ./model { Moves, Sketch, SmallHeight, SmallLimit }
 import ./samples { texts_of }
-
-fn with_drawings(scene: fn()) {
-  scenarios.run(
-    main,
-    autostart: false,
-    files: [("ell", "#.\n#.\n##\n"), ("tee", "###\n.#.\n.#.\n"), ("typo", "#o"), ("blank", "..")],
-    scene,
-  )
-}
-
-fn refusal(message: Str) -> CommandResult {
-  CommandResult { exit_code: 2, stderr: "hedge: {message}\n" }
-}
 
 test "it reads two or three drawings" with scenarios {
   with_drawings(() => {
@@ -43,6 +33,8 @@ test "it reads two or three drawings" with scenarios {
 
 test "a drawing that can't be read is named" with scenarios {
   with_drawings(() => {
+    write_file("typo", "#o")
+    write_file("blank", "..")
     expect run_command("ell lost") == refusal("lost: no such file or folder")
     expect run_command("typo ell") == refusal("typo: row 1, column 2: expected #, . or a space")
     expect run_command("ell ell blank") == refusal("blank: the drawing has no # squares")
@@ -91,12 +83,11 @@ fn moves_in(section: Str) -> Moves {
 
 fn check_report(texts: [Text], reach: Int, may_mirror: Bool, limit: Int?, max_height: Int?) {
   with_drawings(() => {
-    titles = ["Front", "Side", "Top"][..texts.size].map(title => "{title}")
-    for view, text in texts { write_file(titles[view], text) }
+    titles = ["Front", "Side", "Top"]
     var options = "--shift {reach}" + if may_mirror { "" } else { " --no-mirror" }
     if limit is some(most) { options += " --overhang {most}" }
     if max_height is some(layers) { options += " --height {layers}" }
-    printed = run_command("{titles.join(" ")} {options}").stdout
+    printed = run_command("{write_drawings(texts)} {options}").stdout
     sections = printed.split_text("\n\n").list()[1..].map(section => "{section}")
     expect sections.size == texts.size
 
@@ -133,15 +124,6 @@ test "whoever makes the report's moves by hand finds just the squares that it li
 test "the report lists every missing square, even if there are hundreds" with scenarios {
   row = "#".repeat(18) + "\n"
   check_report([row.repeat(14) + "\n" + row, row.repeat(16)], 0, false, none, none)
-}
-
-// A / separates a drawing's rows.
-fn check_printed(drawings: [Str], options: Str, expected: Str) {
-  with_drawings(() => {
-    names = ["front", "side", "top"][..drawings.size].map(name => "{name}")
-    for view, rows in drawings { write_file(names[view], rows.replace("/", "\n") + "\n") }
-    expect run_command("{names.join(" ")} {options}") == CommandResult { stdout: expected }
-  })
 }
 
 test "the plan shows each layer from above" with scenarios {
@@ -731,53 +713,38 @@ test "so do other drawings that are named like the report and a frame" with scen
   })
 }
 
-// A folder that isn't there has no names.
-fn names_in(folder: Path) -> List<Text> {
-  scenarios.main_host().run_function(() => {
-    io.list_names(folder) catch e {
-      if e.reason is :missing { List<Text>() } else { panic("{e}") }
-    }
-  })
-}
-
-// Returns every file in the folder, even a hidden one.
-fn saved_in(folder: Str) -> List<(Text, List<u8>?)> {
-  names_in("./{folder}").map(name => (name, read_file_bytes("{folder}/{name}")))
-}
-
 test "however a run is cut short, a folder that has a report has just that run's files"
     with scenarios {
-  tiny = "--size 16 --turn 1 --pause 1"
   (cut_short, other) = each(("ell tee", "tee ell tee"), ("tee ell tee", "ell tee"))
   with_drawings(() => {
-    expect run_command("{cut_short} --out whole {tiny}").exit_code == 0
-    expect run_command("{other} --out a {tiny}").exit_code == 0
+    expect run_command("{cut_short} --out whole {tiny_film}").exit_code == 0
+    expect run_command("{other} --out a {tiny_film}").exit_code == 0
     earlier = saved_in("a")
-    outcome = simulate(() => run_command("{cut_short} --out a {tiny}"))
+    outcome = simulate(() => run_command("{cut_short} --out a {tiny_film}"))
     if outcome.exit_code == 0 { expect read_file("a/report.txt") == outcome.stdout }
     if read_file("a/report.txt") is not none {
       expect saved_in("a") == earlier or saved_in("a") == saved_in("whole")
     }
 
     // The next run is the shorter one, so it can't just write over what was left.
-    expect run_command("ell tee --out a {tiny}").exit_code == 0
+    expect run_command("ell tee --out a {tiny_film}").exit_code == 0
     expect saved_in("a") == if cut_short == "ell tee" { saved_in("whole") } else { earlier }
   })
 }
 
 test "the next run leaves no trace of one that was cut short" with scenarios {
-  tiny = "--out a --size 16 --turn 1 --pause 1"
   with_drawings(() => {
-    _ = simulate(() => run_command("tee ell tee {tiny}"))
-    expect run_command("ell tee {tiny}").exit_code == 0
+    _ = simulate(() => run_command("tee ell tee --out a {tiny_film}"))
+    expect run_command("ell tee --out a {tiny_film}").exit_code == 0
     expect names_in("a")
       == ["frame-0000.ppm", "frame-0001.ppm", "frame-0002.ppm", "frame-0003.ppm", "report.txt"]
   })
 }
 
 test "two runs into one folder don't mix their frames" with scenarios {
-  tiny = "--out a --size 16 --turn 1 --pause 1"
-  with_drawings(() => check_concurrent("ell tee {tiny}", "tee ell tee {tiny}"))
+  with_drawings(
+    () => check_concurrent("ell tee --out a {tiny_film}", "tee ell tee --out a {tiny_film}")
+  )
 }
 
 // What someone who ignores the lock may do to the folder `a`, and to its frame 1.
@@ -802,7 +769,6 @@ fn Mishap.happen(self) {
   })
 }
 
-const tiny_film = "--size 16 --turn 1 --pause 1"
 const max_operations = 150
 
 // Films into `a`, over an earlier run, and into `whole` for comparison. Each run of the test calls
@@ -932,34 +898,30 @@ test "a link or an empty folder named report.txt is replaced, but not what the l
   })
 }
 
-test "a number that's out of range is refused" with scenarios {
-  option = each(
-    "--size 15",
-    "--size 4097",
-    "--turn 0",
-    "--pause 0",
-    "--pause 1001",
-    "--shift -1",
-    "--shift 17",
-    "--thickness 0",
+test "an option is refused by name, unless it's given a whole number in its range" with scenarios {
+  (option, value) = each(
+    ("--size", "15"),
+    ("--size", "4097"),
+    ("--turn", "0"),
+    ("--pause", "0"),
+    ("--pause", "1001"),
+    ("--shift", "-1"),
+    ("--shift", "17"),
+    ("--thickness", "0"),
+    ("--overhang", "-1"),
+    ("--overhang", "1.5"),
+    ("--overhang", "far"),
+    ("--overhang", ""),
+    ("--height", "0"),
+    ("--height", "-1"),
+    ("--height", "1.5"),
+    ("--height", "tall"),
+    ("--height", ""),
+    ("--height", "9223372036854775808"),
   )
-  with_drawings(() => { expect run_command("ell tee {option}").exit_code == 2 })
-}
-
-test "an overhang has to be a whole number, 0 or more" with scenarios {
-  value = each("-1", "1.5", "far", "")
   with_drawings(() => {
-    refused = run_command("ell tee --overhang {value}")
-    expect refused.exit_code == 2 and refused.stdout == "" and refused.stderr.contains("--overhang")
-  })
-}
-
-test "a height has to be a whole number, 1 or more" with scenarios {
-  value = each("0", "-1", "1.5", "tall", "", "9223372036854775808")
-  with_drawings(() => {
-    write_file("dot", "#\n")
-    refused = run_command("dot dot --height {value}")
-    expect refused.exit_code == 2 and refused.stdout == "" and refused.stderr.contains("--height")
+    refused = run_command("ell tee {option} {value}")
+    expect refused.exit_code == 2 and refused.stdout == "" and refused.stderr.contains(option)
   })
 }
 
@@ -979,13 +941,8 @@ test "a height that's as tall as the front and the side changes no report, plan 
   texts = texts_of(front, side, top) else return
   tallest = max(samples.drawn(texts[0]).height(), samples.drawn(texts[1]).height())
   with_drawings(() => {
-    var command = "--plan --size 16 --turn 1 --pause 1"
+    var command = "{write_drawings(texts)} --plan {tiny_film}"
     if limit is some(most) { command += " --overhang {most}" }
-    for view, text in texts {
-      write_file("view{view}", text)
-      command += " view{view}"
-    }
-
     plain = run_command("{command} --out plain")
     expect plain.exit_code == 0
     for layers in [tallest, Int.max_value()] {
