@@ -3,7 +3,7 @@
 import server/scenarios { CommandResult, run_command, start_command, write_file }
 import ./command/helpers { refusal, with_drawings }
 
-test "it reads two or three drawings" with scenarios {
+test "the command reads two or three drawings" with scenarios {
   with_drawings(() => {
     expect run_command("ell tee") == CommandResult {
       stdout: """

@@ -32,7 +32,7 @@ test "if nothing can stand, every square is missing" {
   expect bare.count("  row ") == 7
 }
 
-test "a cube that hung from above the height floats, with or without a limit" {
+test "a cube that hung from above the height floats, with or without an overhang limit" {
   hook = Plan(two("###/#.#/#..", "#/#/#"), limit: each(none, 0, 9), max_height: 2)
   expect describe(carve(hook)).contains("row 2, column 3: its cubes would float")
 }

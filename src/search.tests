@@ -59,7 +59,7 @@ test "one more square of reach makes up for never mirroring the top" {
   expect carve(best_plan(drawings, 1, true)).missing_count() == 1
 }
 
-test "the quick count is the same as carving's" (
+test "the quick count of missing squares is the same as carving's" (
   front: Sketch,
   side: Sketch,
   top: Sketch?,
@@ -72,7 +72,10 @@ test "the quick count is the same as carving's" (
   expect quick_missing_count(plan) == carve(plan).missing_count()
 }
 
-test "so it is in a hedge that's more than one word of layers high" (seed: u16, nudge: Nudge) {
+test "the quick count is the same as carving's in a hedge of more than 64 layers" (
+  seed: u16,
+  nudge: Nudge,
+) {
   plan = Plan(towers(seed), nudge.layout(), each(none, 0, 3, 20))
   expect quick_missing_count(plan) == carve(plan).missing_count()
 }

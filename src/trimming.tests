@@ -52,7 +52,7 @@ test "trimming takes all the surplus and nothing else" (
   check_trimming(texts, thickness, limit, max_height)
 }
 
-test "so it does in a larger hedge, which is full of holes and loops" {
+test "trimming takes just the surplus from a larger hedge that's full of holes and loops" {
   var rng = random.new(each(0..12))
   texts = List.filled_by(each(2, 3), _ => {
     List
@@ -99,6 +99,6 @@ test "trimming does little work for each cube, whatever the shape and the thickn
   expect bytes_per_cube(each(Pattern.all), each(2, 3), each(1, 4, 8), none) < 12_000
 }
 
-test "so it does under any limit" {
+test "trimming does little work for each cube under any overhang limit" {
   expect bytes_per_cube(each(Pattern.all), each(2, 3), each(1, 4), each(0, 1, 2, 12, 1000)) < 12_000
 }

@@ -1,4 +1,4 @@
-test "it pauses once at each reveal, in order" {
+test "the turntable pauses once at each reveal, in order" {
   has_top = each(false, true)
   views = View.all[..if has_top { 3 } else { 2 }]
   held = stills(has_top, each(1, 2, 18), 7).filter(still => still.frames > 1)

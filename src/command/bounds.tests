@@ -4,7 +4,7 @@ import ../model { Sketch, SmallLimit }
 import ../samples { texts_of }
 import ./helpers { check_printed, saved_in, tiny_film, with_drawings, write_drawings }
 
-test "with a limit of 0, every cube stands over the ground" with scenarios {
+test "with --overhang 0, every cube stands over the ground" with scenarios {
   check_printed(
     ["#.../#.##", ".#./###", "#.../##.#/...#"],
     "--overhang 0 --plan",
@@ -70,7 +70,7 @@ test "a cube may overhang by exactly the limit, and a step down counts" with sce
   )
 }
 
-test "a limit that no cube comes near changes nothing, if no cube is spare" with scenarios {
+test "an --overhang that no cube comes near changes nothing, if no cube is spare" with scenarios {
   with_drawings(() => {
     expect run_command("ell tee --plan --overhang {Int.max_value()}")
       == run_command("ell tee --plan")

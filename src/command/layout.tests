@@ -42,7 +42,7 @@ test "a floating roof is reported, and moves no drawing" with scenarios {
   )
 }
 
-test "the layout is chosen under the limit" with scenarios {
+test "the layout that loses the fewest squares within --overhang wins" with scenarios {
   check_printed(
     ["#####/#####/..#..", "#/#/#"],
     "--overhang 1",
@@ -66,7 +66,7 @@ test "the layout is chosen under the limit" with scenarios {
   )
 }
 
-test "the layout is chosen at the height" with scenarios {
+test "the layout that loses the fewest squares under --height wins" with scenarios {
   check_printed(
     ["###/.#./.#.", "#/#/#"],
     "--height 2 --plan",

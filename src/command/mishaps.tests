@@ -32,7 +32,7 @@ test "the next run leaves no trace of one that was cut short" with scenarios {
   })
 }
 
-test "notes survive a run that's cut short, or can't read them" with scenarios {
+test "notes in report.txt survive a run that's cut short, or can't read them" with scenarios {
   with_drawings(() => {
     write_file("a/report.txt", "my notes")
     expect simulate(() => run_command("ell tee --out a {tiny_film}")).exit_code != 0
@@ -127,7 +127,7 @@ test "a run leaves alone a folder that has replaced its own" with scenarios {
   })
 }
 
-test "notes that are written while a run saves its film survive too" with scenarios {
+test "notes that are written to report.txt while a run saves its film survive" with scenarios {
   is_frame_lost = each(false, true)
   with_drawings(() => {
     (outcome, had_begun) = film_despite(() => {

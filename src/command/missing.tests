@@ -70,7 +70,7 @@ test "the report lists every missing square, even if there are hundreds" with sc
   check_report([row.repeat(14) + "\n" + row, row.repeat(16)], 0, false, none, none)
 }
 
-test "a square that only the limit rules out has its own reason" with scenarios {
+test "a square that only --overhang rules out has its own reason" with scenarios {
   check_printed(
     ["###.#/#.#../#..../#....", "#/#/#/#"],
     "--overhang 2 --shift 0",
@@ -121,7 +121,7 @@ test "a square of the top can be too high" with scenarios {
   )
 }
 
-test "too high comes after spoiling a view, and ahead of floating" with scenarios {
+test "as a reason, too high comes after spoiling a view, and ahead of floating" with scenarios {
   check_printed(
     ["#../..#/#../###", "#/#/#"],
     "--height 1 --shift 0",
@@ -148,7 +148,7 @@ test "too high comes after spoiling a view, and ahead of floating" with scenario
   )
 }
 
-test "too high comes ahead of overhanging" with scenarios {
+test "as a reason, too high comes ahead of overhanging" with scenarios {
   check_printed(
     ["####/###./#...", "#/#/#"],
     "--height 2 --overhang 1 --shift 0 --plan",

@@ -4,13 +4,14 @@ import io
 import server/scenarios { CommandResult, read_file, read_file_bytes, run_command, write_file }
 import ./helpers { refusal, saved_in, tiny_film, with_drawings }
 
-const small = "--size 16 --turn 2 --pause 3"
+// Options for a film whose pauses can be told from its turns. It has 12 frames, or 16 with a top.
+const short_film = "--size 16 --turn 2 --pause 3"
 
 fn frame(number: Int) -> List<u8>? { read_file_bytes("a/b/frame-{number.zero_pad(4)}.ppm") }
 
 test "the frames and the report are saved in the folder" with scenarios {
   with_drawings(() => {
-    printed = run_command("ell tee --out a/b {small}").stdout
+    printed = run_command("ell tee --out a/b {short_film}").stdout
     expect read_file("a/b/report.txt") == printed
     expect frame(0) is some(ppm) and ppm.starts_with("P6\n16 16\n")
     expect frame(0) == frame(2) and frame(2) != frame(3)
@@ -22,9 +23,9 @@ test "the frames and the report are saved in the folder" with scenarios {
 
 test "the plan is saved at the end of the report, and changes nothing else" with scenarios {
   with_drawings(() => {
-    plain = run_command("ell tee --out a/b {small}").stdout
+    plain = run_command("ell tee --out a/b {short_film}").stdout
     frames = List.filled_by(13, number => frame(number))
-    printed = run_command("ell tee --plan --out a/b {small}").stdout
+    printed = run_command("ell tee --plan --out a/b {short_film}").stdout
     expect printed.starts_with("{plain}\nPlan: ") and read_file("a/b/report.txt") == printed
     expect List.filled_by(13, number => frame(number)) == frames
   })
@@ -32,11 +33,11 @@ test "the plan is saved at the end of the report, and changes nothing else" with
 
 test "a shorter run removes the old frames, and nothing else" with scenarios {
   with_drawings(() => {
-    expect run_command("ell tee tee --out a/b {small}").exit_code == 0
+    expect run_command("ell tee tee --out a/b {short_film}").exit_code == 0
     expect frame(15) is not none
     others = ["frame-best.ppm", "frame-00012.ppm", "frame-0012.png", "notes.txt"]
     for name in others { write_file("a/b/{name}", "mine") }
-    expect run_command("ell tee --out a/b {small}").exit_code == 0
+    expect run_command("ell tee --out a/b {short_film}").exit_code == 0
     expect frame(11) is not none and frame(12) is none and frame(15) is none
     expect others.all(name => read_file("a/b/{name}") == "mine")
   })
@@ -47,7 +48,7 @@ test "a drawing is never replaced by the output" with scenarios {
   drawings = each("{name} ell", "ell {name}", "ell tee {name}")
   with_drawings(() => {
     write_file(name, "#")
-    expect run_command("{drawings} --out . {small}")
+    expect run_command("{drawings} --out . {short_film}")
       == refusal("{name}: the output would replace this drawing")
     expect read_file(name) == "#"
   })
@@ -63,7 +64,8 @@ test "the designer's own report.txt is refused, and survives" with scenarios {
   })
 }
 
-test "so do other drawings that are named like the report and a frame" with scenarios {
+test "drawings that are named like the report and a frame survive a run that doesn't use them"
+    with scenarios {
   with_drawings(() => {
     write_file("report.txt", "##\n#.\n")
     write_file("frame-0000.ppm", "#\n#\n")

@@ -35,7 +35,7 @@ test "a clipped hedge keeps its thickness" with scenarios {
   )
 }
 
-test "a solid house keeps its thickness under a limit" with scenarios {
+test "a solid house keeps its thickness under --overhang" with scenarios {
   check_printed(
     [".#./###/###", ".#./###/###"],
     "--overhang 2 --thickness 3 --plan",
@@ -68,7 +68,7 @@ test "a solid house keeps its thickness under a limit" with scenarios {
   )
 }
 
-test "trimming keeps a cube without which another would exceed the limit" with scenarios {
+test "trimming keeps a cube without which another would overhang too far" with scenarios {
   check_printed(
     [".##/.##/#.#", "##/##/##", "..#/###"],
     "--overhang 1 --plan",
