@@ -1,7 +1,7 @@
 // How the command takes its drawings and options, and how it ends. The tests of what it prints and
 // saves are in command/.
 import server/scenarios { CommandResult, run_command, start_command, write_file }
-import ./command/helpers { refusal, with_drawings }
+import ./command/helpers { refusal, with_drawings, write_drawings }
 
 test "the command reads two or three drawings" with scenarios {
   with_drawings(() => {
@@ -22,6 +22,32 @@ test "the command reads two or three drawings" with scenarios {
   })
 }
 
+test "rows and columns count as in the file, whatever its margins, line ends and byte-order mark"
+    with scenarios {
+  with_drawings(() => {
+    names = write_drawings(["\u{feff}\r\n.. #\r\n\r\n  ###..\r\n....\r\n", " #\n #\n #"])
+    expect run_command(names) == CommandResult {
+      stdout: """
+        The hedge has 3 cubes, in 1 piece.
+
+        Front: 1 of 4 squares missing
+            .?.
+            ...
+            ###
+          row 2, column 4: its cubes would float
+
+        Side: 2 of 3 squares missing
+            ?
+            ?
+            #
+          row 1, column 2: its cubes would float
+          row 2, column 2: its cubes would spoil another view
+
+        """,
+    }
+  })
+}
+
 test "a drawing that can't be read is named" with scenarios {
   with_drawings(() => {
     write_file("typo", "#o")
@@ -29,6 +55,10 @@ test "a drawing that can't be read is named" with scenarios {
     expect run_command("ell lost") == refusal("lost: no such file or folder")
     expect run_command("typo ell") == refusal("typo: row 1, column 2: expected #, . or a space")
     expect run_command("ell ell blank") == refusal("blank: the drawing has no # squares")
+    expect run_command(write_drawings(["#\n#\n", "##\n#o\n"]))
+      == refusal("side.txt: row 2, column 2: expected #, . or a space")
+    expect run_command(write_drawings(["#\n", "#\n", ". .\n\n"]))
+      == refusal("top.txt: the drawing has no # squares")
   })
 }
 

@@ -70,6 +70,31 @@ test "a cube may overhang by exactly the limit, and a step down counts" with sce
   )
 }
 
+test "--overhang counts the steps down from above the 64th layer" with scenarios {
+  check_printed(
+    ["###/" + "#.#/".repeat(5) + "#../".repeat(60) + ".#.", "#/".repeat(65) + "#"],
+    "--overhang 6 --shift 1",
+    """
+      The hedge has 72 cubes, in 1 piece.
+
+      Front: 2 of 74 squares missing
+        It's sunk 1 row into the ground.
+          ###
+          #.#
+          #.#
+          #.#
+          #.#
+          #.?{"\n    #..".repeat(60)}
+          .?.
+        row 6, column 3: its cubes would overhang too far
+        row 67, column 2: it's below the ground
+
+      Side: 0 of 66 squares missing
+
+      """,
+  )
+}
+
 test "an --overhang that no cube comes near changes nothing, if no cube is spare" with scenarios {
   with_drawings(() => {
     expect run_command("ell tee --plan --overhang {Int.max_value()}")

@@ -13,6 +13,73 @@ test "mirroring and shifting can be turned off" with scenarios {
   })
 }
 
+test "the top may be shifted both sideways and to the front" with scenarios {
+  check_printed(
+    ["#.#./##.#", "#", "##/#."],
+    "--shift 1 --no-mirror --plan",
+    """
+      The hedge has 2 cubes, in 1 piece.
+
+      Front: 3 of 5 squares missing
+          ?.?.
+          ##.?
+        row 1, column 1: its cubes would spoil another view
+        row 1, column 3: its cubes would spoil another view
+        row 2, column 4: its cubes would spoil another view
+
+      Side: 0 of 1 square missing
+
+      Top: 1 of 3 squares missing
+        It's shifted 1 to the left and shifted 1 to the front.
+          ##
+          ?.
+        row 2, column 1: its cubes would spoil another view
+
+      Plan: 4 wide, 1 deep, 1 high
+        It needs 2 plants. Its longest overhang is 0.
+
+      Layer 1: 2 cubes
+          ##..
+
+      """,
+  )
+}
+
+test "a drawing may be both mirrored and sunk" with scenarios {
+  check_printed(
+    ["####/.##.", "###/##./.#.", "##.#/..##/####"],
+    "--shift 1 --plan",
+    """
+      The hedge has 11 cubes, in 2 pieces.
+
+      Front: 0 of 6 squares missing
+
+      Side: 1 of 6 squares missing
+        It's mirrored and sunk 1 row into the ground.
+          ###
+          ##.
+          .?.
+        row 3, column 2: it's below the ground
+
+      Top: 0 of 9 squares missing
+
+      Plan: 4 wide, 3 deep, 2 high
+        It needs 2 plants. Its longest overhang is 3.
+
+      Layer 1: 2 cubes
+          .#..
+          ..#.
+          ....
+
+      Layer 2: 9 cubes
+          o#.o
+          ..#o
+          oooo
+
+      """,
+  )
+}
+
 test "a floating roof is reported, and moves no drawing" with scenarios {
   check_printed(
     [".#./.../###/###", "#./##/##/##", "###/###"],

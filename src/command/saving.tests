@@ -2,7 +2,7 @@
 import file_details
 import io
 import server/scenarios { CommandResult, read_file, read_file_bytes, run_command, write_file }
-import ./helpers { refusal, saved_in, tiny_film, with_drawings }
+import ./helpers { refusal, saved_in, tiny_film, with_drawings, write_drawings }
 
 // Options for a film whose pauses can be told from its turns. It has 12 frames, or 16 with a top.
 const short_film = "--size 16 --turn 2 --pause 3"
@@ -51,6 +51,27 @@ test "a drawing is never replaced by the output" with scenarios {
     expect run_command("{drawings} --out . {short_film}")
       == refusal("{name}: the output would replace this drawing")
     expect read_file(name) == "#"
+  })
+}
+
+test "a drawing that's named like a frame is refused in a folder other than the working one"
+    with scenarios {
+  with_drawings(() => {
+    write_file("front.txt", "#\n")
+    write_file("frames/frame-0007.ppm", "#\n")
+    expect run_command("front.txt frames/frame-0007.ppm --out frames --size 16")
+      == refusal("frames/frame-0007.ppm: the output would replace this drawing")
+    expect read_file("frames/frame-0007.ppm") == "#\n"
+  })
+}
+
+test "if --out names a file, the run fails and leaves it alone" with scenarios {
+  with_drawings(() => {
+    names = write_drawings(["#\n", "#\n"])
+    write_file("notes.txt", "my notes\n")
+    failed = run_command("{names} --out notes.txt --size 16")
+    expect failed.exit_code == 3 and failed.stdout == "" and failed.stderr.contains("notes.txt")
+    expect read_file("notes.txt") == "my notes\n"
   })
 }
 
