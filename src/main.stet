@@ -5,12 +5,12 @@ import system
 import ./hedge { keeps_within, splits_no_piece }
 import ./output
 import ./overhang { Limit }
-import ./plan { Drawings, Height, Layout, Plan, is_plan_for }
 import ./render
 import ./report
 import ./sculpture { Sculpture }
 import ./search
 import ./silhouette { Silhouette, is_drawn_in }
+import ./template { Drawings, Height, Layout, Template, is_template_for }
 import ./trimming
 import ./turntable { FrameCount }
 
@@ -78,11 +78,11 @@ fn save(folder: Path, finished: Sculpture, summary: Str, options: Options) {
   output.save(folder, render.Scene(finished), stills, options.size, summary)
 }
 
-// Whether the plan's silhouette at this position is the one that was read from the file.
-spec fn was_read(plan: Plan, position: Int, file: cli.File) -> Bool {
+// Whether the template's silhouette at this position is the one that was read from the file.
+spec fn was_read(template: Template, position: Int, file: cli.File) -> Bool {
   any read_silhouette(from) returned drawing {
     from == file
-      and plan.placements.get(position) is some(placement)
+      and template.placements.get(position) is some(placement)
       and placement.silhouette == drawing
   }
 }
@@ -90,29 +90,31 @@ spec fn was_read(plan: Plan, position: Int, file: cli.File) -> Bool {
 fn run(options: Options) {
   // The hedge that's reported is made from the drawings that were named, as the options say.
   claim before report.describe(finished, _) {
-    was_read(finished.plan, 0, options.front)
-      and was_read(finished.plan, 1, options.side)
+    was_read(finished.template, 0, options.front)
+      and was_read(finished.template, 1, options.side)
       and if options.top is some(file) {
-        was_read(finished.plan, 2, file)
+        was_read(finished.template, 2, file)
       } else {
-        finished.plan.placements.size == 2
+        finished.template.placements.size == 2
       }
   }
 
   claim before report.describe(finished, _) {
-    last search.best_plan(_, reach, may_mirror, _, _) returned best
+    last search.best_template(_, reach, may_mirror, _, _) returned best
       and (reach == options.shift and may_mirror != options.no_mirror)
-      and identical(finished.plan, best)
-      and finished.plan.limit == options.overhang
-      and finished.plan.max_height == options.height
-      and search.is_allowed(finished.plan.layout, options.shift, not options.no_mirror)
+      and identical(finished.template, best)
+      and finished.template.limit == options.overhang
+      and finished.template.max_height == options.height
+      and search.is_allowed(finished.template.layout, options.shift, not options.no_mirror)
   }
 
   claim before report.describe(finished, _) {
     last sculpture.carve(_) returned carved
-      and carved.plan == finished.plan
-      and trimming.is_trim_of(carved.hedge, finished.hedge, finished.plan)
-      and trimming.keeps_thickness(carved.hedge, finished.hedge, finished.plan, options.thickness)
+      and carved.template == finished.template
+      and trimming.is_trim_of(carved.hedge, finished.hedge, finished.template)
+      and trimming.keeps_thickness(
+        carved.hedge, finished.hedge, finished.template, options.thickness,
+      )
       and splits_no_piece(carved.hedge, finished.hedge)
   }
 
@@ -131,10 +133,10 @@ fn run(options: Options) {
   // No more squares are missing from it than if the drawings had been carved as given, under the
   // same limit and height.
   claim before report.describe(finished, _) {
-    last search.best_plan(drawings, _, _, _, _) returned _
-      and is_plan_for(finished.plan, drawings)
+    last search.best_template(drawings, _, _, _, _) returned _
+      and is_template_for(finished.template, drawings)
       and finished.missing_count()
-        <= sculpture.carve(Plan(drawings, Layout {}, options.overhang, options.height))
+        <= sculpture.carve(Template(drawings, Layout {}, options.overhang, options.height))
           .missing_count()
   }
 
@@ -169,7 +171,7 @@ fn run(options: Options) {
     top: if options.top is some(file) { read_silhouette(file) } else { none },
   }
 
-  chosen = search.best_plan(
+  chosen = search.best_template(
     drawings,
     options.shift,
     not options.no_mirror,

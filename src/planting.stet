@@ -10,7 +10,7 @@ type Layer = List<Text>
 
 pub fn describe(sculpture: Sculpture) -> Text {
   longest = longest_overhang(sculpture.hedge.cubes()) else return "Plan: nothing to plant\n"
-  block = sculpture.plan.block
+  block = sculpture.template.block
   layers = layers_of(sculpture)
   var text = "Plan: {block.width.with_commas()} wide, {block.depth.with_commas()} deep, "
   text += "{layers.size.with_commas()} high\n"
@@ -50,11 +50,11 @@ fn layers_of(sculpture: Sculpture) -> List<Layer> {
   claim result.is_empty()
     or any cube: Cube { sculpture.hedge.has(cube) and cube.z == result.size - 1 }
   claim every layer in result {
-    layer.size == sculpture.plan.block.depth
-      and every row in layer { row.size == sculpture.plan.block.width }
+    layer.size == sculpture.template.block.depth
+      and every row in layer { row.size == sculpture.template.block.width }
   }
 
-  block = sculpture.plan.block
+  block = sculpture.template.block
   highest = sculpture.hedge.cubes().map(cube => cube.z).max() else return []
   List.filled_by(highest + 1, z => {
     List.filled_by(

@@ -23,7 +23,7 @@ pub type Scene { grid: Grid, hub: Vec3, radius: F32, thickness: F32, height: F32
 pub fn Scene.new(sculpture: Sculpture) -> Scene {
   claim every cube: Cube { result.grid.has(cube) == sculpture.hedge.has(cube) }
 
-  block = sculpture.plan.block
+  block = sculpture.template.block
   cubes = sculpture.hedge.cubes()
   hub = vec3(F32(block.width) / 2, F32(block.depth) / 2, 0)
   var reach = max(hub.x, hub.y)

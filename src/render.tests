@@ -1,7 +1,7 @@
 import ./model { Sketch }
-import ./plan { Plan }
 import ./samples { drawings_of, places_of, texts_of, two }
 import ./sculpture { carve }
+import ./template { Template }
 
 const header = "P6\n40 40\n255\n"
 
@@ -12,7 +12,7 @@ fn is_green(ppm: [u8], column: Int, row: Int) -> Bool {
 
 test "a picture is a binary PPM, from any angle" {
   pose = Pose { yaw: F32(each(0..8)) * 0.8, pitch: F32(each(0..3)) * 0.7, reveal: 0 }
-  ppm = Scene(carve(Plan(two("#./##", "##/.#")))).picture(pose, 40)
+  ppm = Scene(carve(Template(two("#./##", "##/.#")))).picture(pose, 40)
   expect ppm.starts_with(header) and ppm.size == header.size + 40 * 40 * 3
   for i in 0..40 {
     expect not [(0, i), (39, i), (i, 0), (i, 39)].any(((column, row)) => is_green(ppm, column, row))
@@ -25,9 +25,9 @@ test "a reveal is green in just the squares that a cube supplies" (
   top: Sketch?,
 ) {
   texts = texts_of(front, side, top) else return
-  sculpture = carve(Plan(drawings_of(texts)))
+  sculpture = carve(Template(drawings_of(texts)))
   scene = Scene(sculpture)
-  for view, placement in sculpture.plan.placements {
+  for view, placement in sculpture.template.placements {
     pose = Pose.revealing(placement.view)
     ppm = scene.picture(pose, 40)
     shot = scene.shot(pose)

@@ -1,10 +1,12 @@
 // The report that tells the designer which squares the hedge doesn't show, and why.
 import ./cubes { Cube, Spot, View }
 import ./hedge { Hedge }
-import ./plan { Placement, Plan, fits, is_moved_by, is_too_high, lines_up, suits_every_view }
 import ./planting
 import ./sculpture { Sculpture, carve, could_reach_ground, could_supply, missing_squares }
 import ./silhouette { Silhouette, Square }
+import ./template {
+  Placement, Template, fits, is_moved_by, is_too_high, lines_up, suits_every_view,
+}
 
 // Every report begins with this, which is how a later run tells it from the designer's own file.
 pub const opening = "The hedge has "
@@ -25,13 +27,13 @@ pub fn describe(sculpture: Sculpture, with_planting: Bool = false) -> Text {
   hedge = sculpture.hedge
   size = hedge.size().with_noun("cube", "cubes")
   var report = "{opening}{size}, in {hedge.piece_count().with_noun("piece", "pieces")}.\n"
-  unlimited = hedge_without_limit(sculpture.plan)
-  unclipped = sculpture.plan.unclipped()
-  for placement in sculpture.plan.placements {
+  unlimited = hedge_without_limit(sculpture.template)
+  unclipped = sculpture.template.unclipped()
+  for placement in sculpture.template.placements {
     missing = missing_squares(hedge, placement)
     total = placement.silhouette.squares().size.with_noun("square", "squares")
     report += "\n{title(placement.view)}: {missing.size.with_commas()} of {total} missing\n"
-    moves = moves_of(sculpture.plan, placement).map(move => move.text())
+    moves = moves_of(sculpture.template, placement).map(move => move.text())
     if not moves.is_empty() { report += "  It's {moves.join(" and ")}.\n" }
     if not missing.is_empty() {
       report += marked_drawing(placement.silhouette, Set.of(missing))
@@ -40,7 +42,13 @@ pub fn describe(sculpture: Sculpture, with_planting: Bool = false) -> Text {
     missing_anyway =
       Set.of(if unlimited is some(full) { missing_squares(full, placement) } else { missing })
     for square in missing {
-      why = reason(sculpture.plan, unclipped, placement, square, missing_anyway.has(square)).text
+      why = reason(
+        sculpture.template,
+        unclipped,
+        placement,
+        square,
+        missing_anyway.has(square),
+      ).text
       report += "  row {square.row}, column {square.column}: {why}\n"
     }
   }
@@ -62,13 +70,13 @@ spec fn Move.offset(self) -> (Int, Int) {
   }
 }
 
-fn moves_of(plan: Plan, placement: Placement) -> List<Move> {
-  proved require plan.placements.has(placement)
+fn moves_of(template: Template, placement: Placement) -> List<Move> {
+  proved require template.placements.has(placement)
 
   // These moves, each made once, take the drawing to where it was carved.
   claim result.count(move => move is :mirrored) == Int(placement.is_mirrored)
   claim is_moved_by(
-    plan.placements,
+    template.placements,
     placement,
     result.sum(move => move.offset().0),
     result.sum(move => move.offset().1),
@@ -86,7 +94,7 @@ fn moves_of(plan: Plan, placement: Placement) -> List<Move> {
   var moves = List<Move>()
   if placement.is_mirrored { moves.push(:mirrored) }
   if placement.view == :top {
-    Spot { across, up } = plan.layout.top_shift
+    Spot { across, up } = template.layout.top_shift
     if across != 0 { moves.push(:shifted_right(across)) }
     if up != 0 { moves.push(:shifted_back(up)) }
   } else if placement.corner.up < 0 {
@@ -133,51 +141,55 @@ table Reason  | text: Str {
   overhanging | "its cubes would overhang too far"
 }
 
-spec fn could_supply_without_limit(plan: Plan, placement: Placement, square: Square) -> Bool {
+spec fn could_supply_without_limit(
+  template: Template,
+  placement: Placement,
+  square: Square,
+) -> Bool {
   any cube: Cube {
-    lines_up(placement, cube, square) and could_reach_ground(plan, cube)
+    lines_up(placement, cube, square) and could_reach_ground(template, cube)
   }
 }
 
 // Returns what would stand at the same height with no limit on overhangs, or none if there's no
 // limit to lift.
-fn hedge_without_limit(plan: Plan) -> Hedge? {
-  claim (result is none) == (plan.limit is none)
+fn hedge_without_limit(template: Template) -> Hedge? {
+  claim (result is none) == (template.limit is none)
   claim if result is some(full) {
-    every cube: Cube { full.has(cube) == could_reach_ground(plan, cube) }
+    every cube: Cube { full.has(cube) == could_reach_ground(template, cube) }
   }
 
-  if plan.limit is none { return none }
-  carve(plan.without_limit()).hedge
+  if template.limit is none { return none }
+  carve(template.without_limit()).hedge
 }
 
 fn reason(
-  plan: Plan,
-  unclipped: Plan,
+  template: Template,
+  unclipped: Template,
   placement: Placement,
   square: Square,
   is_missing_without_limit: Bool,
 ) -> Reason {
   // Only a square that no cube could supply is given a reason.
-  proved require not could_supply(plan, placement, square)
-  proved require is_missing_without_limit != could_supply_without_limit(plan, placement, square)
-  proved require every cube: Cube { fits(unclipped, cube) == suits_every_view(plan, cube) }
+  proved require not could_supply(template, placement, square)
+  proved require is_missing_without_limit != could_supply_without_limit(template, placement, square)
+  proved require every cube: Cube { fits(unclipped, cube) == suits_every_view(template, cube) }
 
   // Some cubes could show it without spoiling another view, and all of those are above the height.
   claim (result == :too_high)
     == ((any cube: Cube {
-      lines_up(placement, cube, square) and suits_every_view(plan, cube)
+      lines_up(placement, cube, square) and suits_every_view(template, cube)
     })
       and every cube: Cube {
-        if lines_up(placement, cube, square) and suits_every_view(plan, cube) {
-          is_too_high(cube, plan.max_height)
+        if lines_up(placement, cube, square) and suits_every_view(template, cube) {
+          is_too_high(cube, template.max_height)
         }
       })
 
   // Since no cube can supply it, one that fits is beyond the limit or has no way to the ground.
-  claim (result == :overhanging) == could_supply_without_limit(plan, placement, square)
+  claim (result == :overhanging) == could_supply_without_limit(template, placement, square)
   claim (result is :floating | :overhanging)
-    == any cube: Cube { lines_up(placement, cube, square) and fits(plan, cube) }
+    == any cube: Cube { lines_up(placement, cube, square) and fits(template, cube) }
 
   claim if result == :buried {
     every cube: Cube {
@@ -193,6 +205,6 @@ fn reason(
   spot = placement.spot_of(square)
   if placement.view != :top and spot.up < 0 { return :buried }
   if unclipped.has_conflict(placement, square) { return :conflict }
-  if plan.has_conflict(placement, square) { return :too_high }
+  if template.has_conflict(placement, square) { return :too_high }
   :floating
 }

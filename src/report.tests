@@ -1,9 +1,9 @@
-import ./plan { Layout }
 import ./samples { three, two }
 import ./sculpture { carve }
+import ./template { Layout }
 
 test "each missing square is marked and listed, with its reason" {
-  expect describe(carve(Plan(two("/..#/..#/.../.##", "#/#/#")))) == """
+  expect describe(carve(Template(two("/..#/..#/.../.##", "#/#/#")))) == """
     The hedge has 2 cubes, in 1 piece.
 
     Front: 2 of 4 squares missing
@@ -25,22 +25,22 @@ test "each missing square is marked and listed, with its reason" {
 }
 
 test "if nothing can stand, every square is missing" {
-  report = describe(carve(Plan(three("##/#.", "#", ".#/#./.#"))))
+  report = describe(carve(Template(three("##/#.", "#", ".#/#./.#"))))
   expect report.contains("Top: 2 of 3 squares missing")
-  bare = describe(carve(Plan(three("##/#.", "#", "#./.#/#."))))
+  bare = describe(carve(Template(three("##/#.", "#", "#./.#/#."))))
   expect bare.starts_with("The hedge has 0 cubes, in 0 pieces.")
   expect bare.count("  row ") == 7
 }
 
 test "a cube that hung from above the height floats, with or without an overhang limit" {
-  hook = Plan(two("###/#.#/#..", "#/#/#"), limit: each(none, 0, 9), max_height: 2)
+  hook = Template(two("###/#.#/#..", "#/#/#"), limit: each(none, 0, 9), max_height: 2)
   expect describe(carve(hook)).contains("row 2, column 3: its cubes would float")
 }
 
 test "a cube overhangs too far if its only short way went above the height" {
   arch = two("###..../#.#####/#.....#", "#/#/#")
-  expect carve(Plan(arch, limit: 3)).missing_count() == 0
-  expect describe(carve(Plan(arch, limit: 3, max_height: 2)))
+  expect carve(Template(arch, limit: 3)).missing_count() == 0
+  expect describe(carve(Template(arch, limit: 3, max_height: 2)))
     .contains("row 2, column 3: its cubes would overhang too far")
 }
 
@@ -50,18 +50,18 @@ test "a square of the top is only too high if all of its cubes are" {
     ("##/#./##/#./#.", "overhang too far"),
     ("##/../.#/../#.", "float"),
   )
-  plan = Plan(three(front, "#/#/#/#/#", "##"), limit: 0, max_height: 3)
-  expect describe(carve(plan)).ends_with("    #?\n  row 1, column 2: its cubes would {why}\n")
+  template = Template(three(front, "#/#/#/#/#", "##"), limit: 0, max_height: 3)
+  expect describe(carve(template)).ends_with("    #?\n  row 1, column 2: its cubes would {why}\n")
 }
 
 test "the cubes and the pieces are counted" {
-  expect describe(carve(Plan(two("##.#", "#.#"))))
+  expect describe(carve(Template(two("##.#", "#.#"))))
     .starts_with("The hedge has 6 cubes, in 4 pieces.")
 }
 
 test "moves are described, and squares keep the positions that they have in the file" {
   layout = Layout { is_front_mirrored: true, front_sink: 1, top_shift: Spot { across: 1, up: -1 } }
-  expect describe(carve(Plan(three("###/#..", "###", "#"), layout))) == """
+  expect describe(carve(Template(three("###/#..", "###", "#"), layout))) == """
     The hedge has 1 cube, in 1 piece.
 
     Front: 3 of 4 squares missing

@@ -3,8 +3,8 @@ import random
 import ./cubes { Cube, Spot }
 import ./hedge { Hedge }
 import ./model { Place, Sketch, Stencil }
-import ./plan { Drawings, Layout, Plan }
 import ./silhouette { Silhouette }
+import ./template { Drawings, Layout, Template }
 
 // A / separates the rows.
 pub fn drawn(rows: Str) -> Silhouette { silhouette.parse(rows.replace("/", "\n")) }
@@ -74,8 +74,8 @@ pub fn Nudge.layout(self) -> Layout {
 }
 
 // These two put the program's values in the model's terms.
-pub fn stencils_of(plan: Plan, texts: [Text]) -> List<Stencil> {
-  plan.placements.map(placement => Stencil {
+pub fn stencils_of(template: Template, texts: [Text]) -> List<Stencil> {
+  template.placements.map(placement => Stencil {
     drawing: texts[Int(placement.view)],
     across: placement.corner.across,
     up: placement.corner.up,

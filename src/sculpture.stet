@@ -1,87 +1,92 @@
-// A hedge together with the plan that it was carved to, and the squares that it fails to show.
+// A hedge together with the template that it was carved to, and the squares that it fails to show.
 part proofs/standing
 
 import ./cubes { Cube, touches }
 import ./hedge { Hedge, can_hold, keeps_within, splits_no_piece }
-import ./plan { Placement, Plan, fits, fitting, lines_up }
 import ./silhouette { Square, is_in_reading_order }
+import ./template { Placement, Template, fits, fitting, lines_up }
 import ./trimming { Thickness, is_trim_of, keeps_thickness }
 import ./ways { Way, overhangs_at_most }
 
-pub type Sculpture { pub readonly plan: Plan, pub readonly hedge: Hedge }
+pub type Sculpture { pub readonly template: Template, pub readonly hedge: Hedge }
   // No cube shows outside any silhouette, or is too high.
   claim every cube: Cube {
-    if @hedge.has(cube) { fits(@plan, cube) }
+    if @hedge.has(cube) { fits(@template, cube) }
   }
 
   // No cube overhangs by more than the limit.
-  claim @hedge.limit() == @plan.limit
-  claim if @plan.limit is some(limit) { keeps_within(@hedge, limit) }
+  claim @hedge.limit() == @template.limit
+  claim if @template.limit is some(limit) { keeps_within(@hedge, limit) }
 
   // A square is missing just if no cube could supply it. This holds after trimming too.
-  claim every placement in @plan.placements {
+  claim every placement in @template.placements {
     every square: Square {
-      supplies(@hedge, placement, square) == could_supply(@plan, placement, square)
+      supplies(@hedge, placement, square) == could_supply(@template, placement, square)
     }
   }
 
-pub spec fn could_supply(plan: Plan, placement: Placement, square: Square) -> Bool {
+pub spec fn could_supply(template: Template, placement: Placement, square: Square) -> Bool {
   any cube: Cube {
-    lines_up(placement, cube, square) and could_stand(plan, cube)
+    lines_up(placement, cube, square) and could_stand(template, cube)
   }
 }
 
 // Whether the cube has a way to the ground through cubes that fit, which keeps to the limit.
-pub spec fn could_stand(plan: Plan, cube: Cube) -> Bool {
-  limit = plan.limit else return could_reach_ground(plan, cube)
-  overhangs_at_most(fitting(plan), cube, limit)
+pub spec fn could_stand(template: Template, cube: Cube) -> Bool {
+  limit = template.limit else return could_reach_ground(template, cube)
+  overhangs_at_most(fitting(template), cube, limit)
 }
 
 // Whether any way at all leads from the cube to the ground through cubes that fit.
-pub spec fn could_reach_ground(plan: Plan, cube: Cube) -> Bool {
+pub spec fn could_reach_ground(template: Template, cube: Cube) -> Bool {
   any way: Way {
-    way.grounds(cube) and every step in way.steps { fits(plan, step) }
+    way.grounds(cube) and every step in way.steps { fits(template, step) }
   }
 }
 
-// The number of the plan's squares that no cube could supply.
-pub spec fn fewest_missing(plan: Plan) -> Int {
-  plan.placements.sum(placement => fewest_missing_from(plan, placement))
+// The number of the template's squares that no cube could supply.
+pub spec fn fewest_missing(template: Template) -> Int {
+  template.placements.sum(placement => fewest_missing_from(template, placement))
 }
 
-pub spec fn fewest_missing_from(plan: Plan, placement: Placement) -> Int {
-  placement.silhouette.squares().count(square => not could_supply(plan, placement, square))
+pub spec fn fewest_missing_from(template: Template, placement: Placement) -> Int {
+  placement.silhouette.squares().count(square => not could_supply(template, placement, square))
 }
 
-pub fn carve(take plan: Plan) -> Sculpture {
-  claim result.plan == old plan
+pub fn carve(take template: Template) -> Sculpture {
+  claim result.template == old template
 
   // Nothing is cut away unless it doesn't fit, or would float or exceed the limit.
-  claim every cube: Cube { result.hedge.has(cube) == could_stand(old plan, cube) }
-  claim if (old plan).limit is none {
+  claim every cube: Cube { result.hedge.has(cube) == could_stand(old template, cube) }
+  claim if (old template).limit is none {
     every cube: Cube {
-      if fits(old plan, cube) and can_hold(result.hedge, cube) { result.hedge.has(cube) }
+      if fits(old template, cube) and can_hold(result.hedge, cube) { result.hedge.has(cube) }
     }
   }
 
-  room = plan.allowed_cubes()
-  grown = if plan.limit is some(limit) { Hedge.grow_within(room, limit) } else { Hedge.grow(room) }
-  prove every cube: Cube { grown.has(cube) == could_stand(plan, cube) } by {
-    if plan.limit is some(limit) {
+  room = template.allowed_cubes()
+  grown = if template.limit is some(limit) {
+    Hedge.grow_within(room, limit)
+  } else {
+    Hedge.grow(room)
+  }
+
+  prove every cube: Cube { grown.has(cube) == could_stand(template, cube) } by {
+    if template.limit is some(limit) {
       if grown.has(cube) {
-        ways.borne_among_more(room.keys(), fitting(plan), cube, limit, limit)
+        ways.borne_among_more(room.keys(), fitting(template), cube, limit, limit)
       }
 
-      if could_stand(plan, cube) {
-        ways.borne_among_more(fitting(plan), room.keys(), cube, limit, limit)
+      if could_stand(template, cube) {
+        ways.borne_among_more(fitting(template), room.keys(), cube, limit, limit)
       }
     } else {
-      has_all_that_could_stand(grown, plan, cube)
+      has_all_that_could_stand(grown, template, cube)
     }
   }
 
   proof hedge.keeps_its_limit(grown)
-  Sculpture { hedge: grown, plan }
+  Sculpture { hedge: grown, template: template }
 }
 
 pub spec fn supplies(hedge: Hedge, placement: Placement, square: Square) -> Bool {
@@ -109,27 +114,27 @@ pub fn missing_squares(hedge: Hedge, placement: Placement) -> List<Square> {
 }
 
 pub fn Sculpture.missing_count(self) -> Int {
-  claim result == @plan.placements.sum(placement => unsupplied_count(@hedge, placement))
-  claim result == fewest_missing(@plan)
+  claim result == @template.placements.sum(placement => unsupplied_count(@hedge, placement))
+  claim result == fewest_missing(@template)
 
-  @plan.placements.sum(placement => missing_squares(@hedge, placement).size)
+  @template.placements.sum(placement => missing_squares(@hedge, placement).size)
 }
 
 pub fn Sculpture.trim(edit self, thickness: Thickness) {
-  claim @plan == old @plan
+  claim @template == old @template
 
   // Trimming never removes the last cube supplying a square.
-  claim every placement in @plan.placements {
+  claim every placement in @template.placements {
     every square: Square {
       supplies(@hedge, placement, square) == supplies(old @hedge, placement, square)
     }
   }
 
   claim @missing_count() == (old self).missing_count()
-  claim is_trim_of(old @hedge, @hedge, @plan)
-  claim keeps_thickness(old @hedge, @hedge, @plan, thickness)
+  claim is_trim_of(old @hedge, @hedge, @template)
+  claim keeps_thickness(old @hedge, @hedge, @template, thickness)
   claim splits_no_piece(old @hedge, @hedge)
 
-  trimming.trim(edit @hedge, @plan, thickness)
+  trimming.trim(edit @hedge, @template, thickness)
   proof hedge.keeps_its_limit(@hedge)
 }

@@ -12,11 +12,11 @@ test "the cubes and the missing squares match the model" (
   limit: SmallLimit? = each(none, most)
   max_height: SmallHeight? = each(none, layers)
   texts = texts_of(front, side, top) else return
-  sculpture = carve(Plan(drawings_of(texts), nudge.layout(), limit, max_height))
-  stencils = stencils_of(sculpture.plan, texts)
+  sculpture = carve(Template(drawings_of(texts), nudge.layout(), limit, max_height))
+  stencils = stencils_of(sculpture.template, texts)
   expected = model.carved(stencils, limit, max_height)
   expect places_of(sculpture.hedge) == expected
-  for view, placement in sculpture.plan.placements {
+  for view, placement in sculpture.template.placements {
     missing = missing_squares(sculpture.hedge, placement)
     expect missing.map(square => (square.row, square.column))
       == model.missing(expected, view, stencils[view])
@@ -25,7 +25,7 @@ test "the cubes and the missing squares match the model" (
 
 test "a square is still supplied after trimming if its only way to the ground goes up and over" {
   hook = "###/#.#/#.#/#.."
-  var finished = carve(Plan(two(hook, hook)))
+  var finished = carve(Template(two(hook, hook)))
   finished.trim(1)
   expect finished.missing_count() == 0
 }

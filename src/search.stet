@@ -3,8 +3,8 @@ import parallel
 import ./cubes { Spot }
 import ./flood { quick_missing_count }
 import ./overhang { Limit }
-import ./plan { Drawings, Height, Layout, Plan, is_plan_for }
 import ./sculpture { carve, could_supply, fewest_missing, fewest_missing_from }
+import ./template { Drawings, Height, Layout, Template, is_template_for }
 
 // The farthest that a silhouette may be shifted. The number of layouts grows with its fourth power.
 pub type Reach = Int where 0 <= it <= 16
@@ -27,7 +27,7 @@ spec fn is_worth_trying(layout: Layout, drawings: Drawings) -> Bool {
 }
 
 // The missing squares count most, then the mirrorings, then the sinking, and then the top's shift.
-spec fn is_better(a: Plan, b: Plan) -> Bool {
+spec fn is_better(a: Template, b: Template) -> Bool {
   (fewest_missing(a), size_of_change(a.layout)) < (fewest_missing(b), size_of_change(b.layout))
 }
 
@@ -41,24 +41,24 @@ spec fn size_of_change(layout: Layout) -> (Int, Int, Int) {
 }
 
 // Of the layouts that are equally good, this picks the one that changes the least.
-pub fn best_plan(
+pub fn best_template(
   drawings: Drawings,
   reach: Reach,
   may_mirror: Bool,
   limit: Limit? = none,
   max_height: Height? = none,
-) -> Plan {
-  claim is_plan_for(result, drawings) and is_allowed(result.layout, reach, may_mirror)
+) -> Template {
+  claim is_template_for(result, drawings) and is_allowed(result.layout, reach, may_mirror)
   claim result.limit == limit and result.max_height == max_height
   claim carve(result).missing_count()
-    <= carve(Plan(drawings, Layout {}, limit, max_height)).missing_count()
+    <= carve(Template(drawings, Layout {}, limit, max_height)).missing_count()
   claim every layout: Layout {
     if is_allowed(layout, reach, may_mirror) and is_worth_trying(layout, drawings) {
-      not is_better(Plan(drawings, layout, limit, max_height), result)
+      not is_better(Template(drawings, layout, limit, max_height), result)
     }
   }
 
-  as_drawn = Plan(drawings, Layout {}, limit, max_height)
+  as_drawn = Template(drawings, Layout {}, limit, max_height)
   to_beat = carve(as_drawn).missing_count()
   if to_beat == 0 { return as_drawn }
 
@@ -73,7 +73,7 @@ pub fn best_plan(
     layout => score_of(drawings, layout, limit, max_height, to_beat, is_close),
   )
   winner = scores.find_min_by(score => score) else panic("there's always the layout as drawn")
-  best = Plan(drawings, candidates[winner], limit, max_height)
+  best = Template(drawings, candidates[winner], limit, max_height)
   if carve(best).missing_count() < to_beat { best } else { as_drawn }
 }
 
@@ -87,29 +87,30 @@ fn score_of(
   is_close: Bool,
 ) -> Int {
   claim min(result, to_beat)
-    == min(fewest_missing(Plan(drawings, layout, limit, max_height)), to_beat)
+    == min(fewest_missing(Template(drawings, layout, limit, max_height)), to_beat)
 
-  plan = Plan(drawings, layout, limit, max_height)
+  template = Template(drawings, layout, limit, max_height)
 
   // A square in conflict is sure to be missing.
-  if is_close and has_conflicts(plan, at_least: to_beat) { return to_beat }
-  quick_missing_count(plan)
+  if is_close and has_conflicts(template, at_least: to_beat) { return to_beat }
+  quick_missing_count(template)
 }
 
-fn has_conflicts(plan: Plan, at_least: Int) -> Bool {
-  claim if result { fewest_missing(plan) >= at_least }
+fn has_conflicts(template: Template, at_least: Int) -> Bool {
+  claim if result { fewest_missing(template) >= at_least }
 
   var count = 0
-  for views_done, placement in plan.placements {
-    invariant count <= plan.placements[..views_done].sum(done => fewest_missing_from(plan, done))
+  for views_done, placement in template.placements {
+    invariant count
+      <= template.placements[..views_done].sum(done => fewest_missing_from(template, done))
 
     squares = placement.silhouette.squares()
     for squares_done, square in squares {
       invariant count
-        <= plan.placements[..views_done].sum(done => fewest_missing_from(plan, done))
-          + squares[..squares_done].count(done => not could_supply(plan, placement, done))
+        <= template.placements[..views_done].sum(done => fewest_missing_from(template, done))
+          + squares[..squares_done].count(done => not could_supply(template, placement, done))
 
-      if plan.has_conflict(placement, square) { count += 1 }
+      if template.has_conflict(placement, square) { count += 1 }
       if count >= at_least { return true }
     }
   }

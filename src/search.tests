@@ -3,60 +3,60 @@ import ./model { Sketch, SmallHeight, SmallLimit, Stencil }
 import ./samples { Nudge, drawings_of, stencils_of, texts_of, three, towers, two }
 
 test "drawings that already fit are left as they are" {
-  expect best_plan(three("#./##", "#./##", "##/##"), 4, true).layout == Layout {}
+  expect best_template(three("#./##", "#./##", "##/##"), 4, true).layout == Layout {}
 }
 
 test "a drawing is sunk if its foot is a smaller loss than its head" {
-  expect best_plan(two("###/###/.#.", "#/#"), 4, true).layout == Layout { front_sink: 1 }
-  expect best_plan(two("###/###/.#.", "#/#"), 0, true).layout == Layout {}
+  expect best_template(two("###/###/.#.", "#/#"), 4, true).layout == Layout { front_sink: 1 }
+  expect best_template(two("###/###/.#.", "#/#"), 0, true).layout == Layout {}
 }
 
 test "a drawing is sunk to stand a floating part on the ground" {
-  expect best_plan(two("###/.../.#.", "##/../#."), 2, true).layout
+  expect best_template(two("###/.../.#.", "##/../#."), 2, true).layout
     == Layout { front_sink: 2, side_sink: 2 }
 }
 
 test "a drawing is sunk if its foot is a smaller loss than its overhangs" {
   drawings = two("#####/#####/..#..", "#/#/#")
-  expect best_plan(drawings, 4, true, limit: 1).layout == Layout { front_sink: 1 }
-  expect best_plan(drawings, 4, true, limit: 2).layout == Layout {}
+  expect best_template(drawings, 4, true, limit: 1).layout == Layout { front_sink: 1 }
+  expect best_template(drawings, 4, true, limit: 2).layout == Layout {}
 }
 
 test "a drawing is sunk to bring a wide crown under the height, if that's within reach" {
   drawings = two("#####/..#../..#../..#..", "#/#/#/#")
-  expect best_plan(drawings, 4, true, max_height: 4).layout == Layout {}
-  expect best_plan(drawings, 4, true, max_height: 2).layout == Layout { front_sink: 2 }
-  expect best_plan(drawings, 1, true, max_height: 2).layout == Layout {}
+  expect best_template(drawings, 4, true, max_height: 4).layout == Layout {}
+  expect best_template(drawings, 4, true, max_height: 2).layout == Layout { front_sink: 2 }
+  expect best_template(drawings, 1, true, max_height: 2).layout == Layout {}
 }
 
 test "a drawing is mirrored if that helps, unless that's forbidden" {
   drawings = three("#./##", "#./##", "##/.#")
-  plan = best_plan(drawings, 4, true)
-  expect carve(plan).missing_count() == 0 and change_in(plan.layout) == (1, 0, 0)
-  expect carve(best_plan(drawings, 4, false)).missing_count() == 2
+  template = best_template(drawings, 4, true)
+  expect carve(template).missing_count() == 0 and change_in(template.layout) == (1, 0, 0)
+  expect carve(best_template(drawings, 4, false)).missing_count() == 2
 }
 
 test "the top is shifted off a gap in the front" {
-  plan = best_plan(three("#..##", "#", "#"), 4, true)
-  expect plan.layout == Layout { top_shift: Spot { across: 1, up: 0 } }
+  template = best_template(three("#..##", "#", "#"), 4, true)
+  expect template.layout == Layout { top_shift: Spot { across: 1, up: 0 } }
 }
 
 test "a shift may use all of its reach" {
   reach = each(1, 4, 16)
   sunk = two("###/" + ".../".repeat(reach - 1) + ".#.", "#")
-  expect best_plan(sunk, reach, true).layout == Layout { front_sink: reach }
-  expect best_plan(sunk, reach - 1, true).layout == Layout {}
+  expect best_template(sunk, reach, true).layout == Layout { front_sink: reach }
+  expect best_template(sunk, reach - 1, true).layout == Layout {}
 
   slid = three("#" + ".".repeat(2 * reach - 1) + "#", "#", "#")
-  expect best_plan(slid, reach, true).layout.top_shift.across.abs() == reach
-  expect best_plan(slid, reach - 1, true).layout == Layout {}
+  expect best_template(slid, reach, true).layout.top_shift.across.abs() == reach
+  expect best_template(slid, reach - 1, true).layout == Layout {}
 }
 
 test "one more square of reach makes up for never mirroring the top" {
   drawings = three("#../###", "##/##", ".#/##")
-  expect carve(best_plan(drawings, 0, true)).missing_count() == 2
-  expect carve(best_plan(three("#../###", "##/##", "#./##"), 0, true)).missing_count() == 1
-  expect carve(best_plan(drawings, 1, true)).missing_count() == 1
+  expect carve(best_template(drawings, 0, true)).missing_count() == 2
+  expect carve(best_template(three("#../###", "##/##", "#./##"), 0, true)).missing_count() == 1
+  expect carve(best_template(drawings, 1, true)).missing_count() == 1
 }
 
 test "the quick count of missing squares is the same as carving's" (
@@ -68,22 +68,22 @@ test "the quick count of missing squares is the same as carving's" (
   layers: SmallHeight,
 ) {
   texts = texts_of(front, side, top) else return
-  plan = Plan(drawings_of(texts), nudge.layout(), each(none, most), each(none, layers))
-  expect quick_missing_count(plan) == carve(plan).missing_count()
+  template = Template(drawings_of(texts), nudge.layout(), each(none, most), each(none, layers))
+  expect quick_missing_count(template) == carve(template).missing_count()
 }
 
 test "the quick count is the same as carving's in a hedge of more than 64 layers" (
   seed: u16,
   nudge: Nudge,
 ) {
-  plan = Plan(towers(seed), nudge.layout(), each(none, 0, 3, 20))
-  expect quick_missing_count(plan) == carve(plan).missing_count()
+  template = Template(towers(seed), nudge.layout(), each(none, 0, 3, 20))
+  expect quick_missing_count(template) == carve(template).missing_count()
 }
 
 test "a way may come down from one word of layers to the next, a step at a time" {
   hook = two("###/" + "#.#/".repeat(138) + "#..", "#/".repeat(140))
   limit = each(0..=141)
-  expect quick_missing_count(Plan(hook, limit: limit)) == max(140 - limit, 0)
+  expect quick_missing_count(Template(hook, limit: limit)) == max(140 - limit, 0)
 }
 
 fn model_missing_count(stencils: [Stencil], limit: Limit?, max_height: Height?) -> Int {
@@ -104,9 +104,9 @@ test "no layout within reach does better in the model" (
   max_height: Height? = each(none, layers)
   texts = texts_of(front, side, top) else return
   drawings = drawings_of(texts)
-  best = best_plan(drawings, 1, true, limit, max_height)
+  best = best_template(drawings, 1, true, limit, max_height)
   found = model_missing_count(stencils_of(best, texts), limit, max_height)
-  as_drawn = stencils_of(Plan(drawings), texts)
+  as_drawn = stencils_of(Template(drawings), texts)
   var fewest = model_missing_count(as_drawn, limit, max_height)
 
   // The four low bits are the sinks and the mirrorings, and the rest is the top's shift.
@@ -142,7 +142,7 @@ fn tree(view: Int, has_gap: Bool) -> Text {
 // Scoring a layout allocates for all that it reaches, so the bytes stand for the work.
 fn bytes_per_square(gap_in: Int?, limit: Limit?, max_height: Height?) -> Int {
   drawings = drawings_of(List.filled_by(3, view => tree(view, gap_in == view)))
-  bytes = sim.bytes_allocated(() => { _ = best_plan(drawings, 2, true, limit, max_height) })
+  bytes = sim.bytes_allocated(() => { _ = best_template(drawings, 2, true, limit, max_height) })
   bytes / layouts(drawings, 2, true).size / (3 * tree_size * tree_size)
 }
 

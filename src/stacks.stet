@@ -1,7 +1,7 @@
 // Sets of cubes as bits, so that the search can handle 64 cubes above one another at once.
 import ./bits { is_set }
 import ./cubes { Block, Cube, View, touches }
-import ./plan { Placement, Plan, fits, is_inside }
+import ./template { Placement, Template, fits, is_inside }
 import ./ways { is_directly_on }
 
 // Some of the cubes over one square of the ground, in one tier of 64 layers. A step down can lead
@@ -88,22 +88,23 @@ pub inline fn Solid.has(self, cube: Cube) -> Bool {
   bits.has(@word(cube.x, cube.y, cube.z.floor_div(64)), cube.z.floor_mod(64))
 }
 
-pub fn Solid.fitting(plan: Plan) -> Solid {
-  claim every cube: Cube { result.has(cube) == fits(plan, cube) }
+pub fn Solid.fitting(template: Template) -> Solid {
+  claim every cube: Cube { result.has(cube) == fits(template, cube) }
 
-  front = Solid.inside(plan.placements[0], Block { ..plan.block, depth: 1 })
-  side = Solid.inside(plan.placements[1], Block { ..plan.block, width: 1 })
+  front = Solid.inside(template.placements[0], Block { ..template.block, depth: 1 })
+  side = Solid.inside(template.placements[1], Block { ..template.block, width: 1 })
 
   // A view can't tell the cubes in one line apart.
   prove every cube: Cube {
-    fits(plan, cube)
+    fits(template, cube)
       == (front.has(Cube { ..cube, y: 0 })
         and side.has(Cube { ..cube, x: 0 })
-        and (plan.placements.size == 2 or is_inside(plan.placements[2], Cube { ..cube, z: 0 })))
+        and (template.placements.size == 2
+          or is_inside(template.placements[2], Cube { ..cube, z: 0 })))
   }
 
-  Solid(plan.block, (x, y, tier) => {
-    is_cut = plan.placements.get(2) is some(top) and not top.covers(Cube { x, y, z: 0 })
+  Solid(template.block, (x, y, tier) => {
+    is_cut = template.placements.get(2) is some(top) and not top.covers(Cube { x, y, z: 0 })
     if is_cut { 0 } else { bits.both(front.word(x, 0, tier), side.word(0, y, tier)) }
   })
 }

@@ -18,9 +18,9 @@ test "a solid has the cubes that fit, and flattens to what each view shows" (
   seed: u16,
   nudge: Nudge,
 ) {
-  plan = Plan(towers(seed), nudge.layout(), max_height: each(none, 64))
-  solid = Solid.fitting(plan)
-  allowed = plan.allowed_cubes()
+  template = Template(towers(seed), nudge.layout(), max_height: each(none, 64))
+  solid = Solid.fitting(template)
+  allowed = template.allowed_cubes()
   expect solid.cubes() == allowed
   for view in View.all {
     expect solid.flattened(view).cubes()
@@ -30,7 +30,7 @@ test "a solid has the cubes that fit, and flattens to what each view shows" (
 
 test "a seed takes the cubes above it, as far as the next gap" {
   post = "#/./#/#/#/./#"
-  var solid = Solid.fitting(Plan(samples.two(post, post)))
+  var solid = Solid.fitting(Template(samples.two(post, post)))
   expect solid.take_upward(Stack { x: 0, y: 0, tier: 0, word: 0b1010 }).word == 0b11000
   expect solid.cubes() == samples.cubes_at([(0, 0, 0), (0, 0, 2), (0, 0, 6)])
 }

@@ -2,7 +2,7 @@
 import random
 import ./cubes { Block, Cube, Spot, View }
 import ./hedge { Hedge, splits_no_piece }
-import ./plan { Plan }
+import ./template { Template }
 
 // How many cubes to leave behind each square, where there are that many.
 pub type Thickness = Int where it >= 1
@@ -11,12 +11,12 @@ spec fn shows(hedge: Hedge, view: View, spot: Spot) -> Bool {
   any cube: Cube { hedge.has(cube) and view.spot_of(cube) == spot }
 }
 
-// Whether `after` has no new cubes, and looks the same as `before` in each of the plan's views.
-pub spec fn is_trim_of(before: Hedge, after: Hedge, plan: Plan) -> Bool {
+// Whether `after` has no new cubes, and looks the same as `before` in each of the template's views.
+pub spec fn is_trim_of(before: Hedge, after: Hedge, template: Template) -> Bool {
   (every cube: Cube {
     if after.has(cube) { before.has(cube) }
   })
-    and every placement in plan.placements {
+    and every placement in template.placements {
       every cube: Cube {
         if before.has(cube) { shows(after, placement.view, placement.view.spot_of(cube)) }
       }
@@ -34,8 +34,13 @@ pub spec fn cubes_behind(hedge: Hedge, view: View, spot: Spot) -> [Cube] {
 }
 
 // Whether each spot of each view still has `thickness` cubes behind it, or else all that it had.
-pub spec fn keeps_thickness(before: Hedge, after: Hedge, plan: Plan, thickness: Int) -> Bool {
-  every placement in plan.placements {
+pub spec fn keeps_thickness(
+  before: Hedge,
+  after: Hedge,
+  template: Template,
+  thickness: Int,
+) -> Bool {
+  every placement in template.placements {
     every spot: Spot {
       cubes_behind(after, placement.view, spot).size
         >= min(thickness, cubes_behind(before, placement.view, spot).size)
@@ -44,9 +49,9 @@ pub spec fn keeps_thickness(before: Hedge, after: Hedge, plan: Plan, thickness: 
 }
 
 // Cuts spare cubes until each one that's left holds the hedge together, or within its limit.
-pub fn trim(edit hedge: Hedge, plan: Plan, thickness: Thickness) {
-  claim is_trim_of(old hedge, hedge, plan) and splits_no_piece(old hedge, hedge)
-  claim keeps_thickness(old hedge, hedge, plan, thickness)
+pub fn trim(edit hedge: Hedge, template: Template, thickness: Thickness) {
+  claim is_trim_of(old hedge, hedge, template) and splits_no_piece(old hedge, hedge)
+  claim keeps_thickness(old hedge, hedge, template, thickness)
   claim hedge.limit() == (old hedge).limit()
 
   // Cutting at random leaves a bush that gives nothing away between reveals, where cutting from the
@@ -59,10 +64,10 @@ pub fn trim(edit hedge: Hedge, plan: Plan, thickness: Thickness) {
   if hedge.limit() is not none { order.sort_by_int(cube => -cube.z) }
 
   // Quick cuts do nearly all of the work, which leaves a small hedge for the thorough ones.
-  sweep(edit hedge, order, plan, thickness, is_thorough: false)
+  sweep(edit hedge, order, template, thickness, is_thorough: false)
   loop {
     size = hedge.size()
-    sweep(edit hedge, order, plan, thickness, is_thorough: true)
+    sweep(edit hedge, order, template, thickness, is_thorough: true)
 
     // Under a limit, a cube may have stayed for the sake of a distant one that has since gone.
     if hedge.limit() is none or hedge.size() == size { return }
@@ -70,16 +75,22 @@ pub fn trim(edit hedge: Hedge, plan: Plan, thickness: Thickness) {
 }
 
 // Tries to cut each cube, and tries it again whenever one of its neighbors has gone.
-fn sweep(edit hedge: Hedge, order: [Cube], plan: Plan, thickness: Thickness, is_thorough: Bool) {
-  claim is_trim_of(old hedge, hedge, plan) and splits_no_piece(old hedge, hedge)
-  claim keeps_thickness(old hedge, hedge, plan, thickness)
+fn sweep(
+  edit hedge: Hedge,
+  order: [Cube],
+  template: Template,
+  thickness: Thickness,
+  is_thorough: Bool,
+) {
+  claim is_trim_of(old hedge, hedge, template) and splits_no_piece(old hedge, hedge)
+  claim keeps_thickness(old hedge, hedge, template, thickness)
   claim hedge.limit() == (old hedge).limit()
 
   var untried = Set.of(hedge.cubes())
   while not untried.is_empty() {
     for cube in order {
       if not untried.swap_remove(cube) { continue }
-      cut_if_spare(edit hedge, cube, plan, thickness, is_thorough)
+      cut_if_spare(edit hedge, cube, template, thickness, is_thorough)
       if not hedge.has(cube) {
         untried.extend(cube.neighbors().filter(other => hedge.has(other)))
       }
@@ -90,17 +101,17 @@ fn sweep(edit hedge: Hedge, order: [Cube], plan: Plan, thickness: Thickness, is_
 fn cut_if_spare(
   edit hedge: Hedge,
   cube: Cube,
-  plan: Plan,
+  template: Template,
   thickness: Thickness,
   is_thorough: Bool,
 ) {
-  claim is_trim_of(old hedge, hedge, plan) and splits_no_piece(old hedge, hedge)
-  claim keeps_thickness(old hedge, hedge, plan, thickness)
+  claim is_trim_of(old hedge, hedge, template) and splits_no_piece(old hedge, hedge)
+  claim keeps_thickness(old hedge, hedge, template, thickness)
   claim hedge.limit() == (old hedge).limit()
 
   if not hedge.has(cube) { return }
-  is_spare = plan.placements.all(
-    placement => has_others_in_line(hedge, plan.block, placement.view, cube, thickness)
+  is_spare = template.placements.all(
+    placement => has_others_in_line(hedge, template.block, placement.view, cube, thickness)
   )
   if is_spare and not hedge.cut_if_loose(cube) and is_thorough {
     _ = hedge.cut_if_rest_stands(cube)

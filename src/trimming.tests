@@ -1,15 +1,15 @@
 import sim
 import ./model { Sketch, SmallHeight, SmallLimit }
 import ./overhang { Limit }
-import ./plan { Height }
 import ./samples { drawings_of, places_of, texts_of }
 import ./sculpture { carve }
+import ./template { Height }
 
 fn check_trimming(texts: [Text], thickness: Thickness, limit: Limit?, max_height: Height?) {
-  plan = Plan(drawings_of(texts), limit: limit, max_height: max_height)
-  var hedge = carve(plan).hedge
+  template = Template(drawings_of(texts), limit: limit, max_height: max_height)
+  var hedge = carve(template).hedge
   before = places_of(hedge)
-  trim(edit hedge, plan, thickness)
+  trim(edit hedge, template, thickness)
   after = places_of(hedge)
   expect before.has_all(after) and model.standing(after, limit) == after
 
@@ -89,10 +89,11 @@ fn Pattern.drawing(self, size: Int, edit rng: random.Rng) -> Text {
 // and unlike the time, they don't depend on the machine's speed.
 fn bytes_per_cube(pattern: Pattern, views: Int, thickness: Thickness, limit: Limit?) -> Int {
   var rng = random.new(1)
-  plan = Plan(drawings_of(List.filled_by(views, _ => pattern.drawing(32, edit rng))), limit: limit)
-  var hedge = carve(plan).hedge
+  template =
+    Template(drawings_of(List.filled_by(views, _ => pattern.drawing(32, edit rng))), limit: limit)
+  var hedge = carve(template).hedge
   cubes = hedge.size()
-  sim.bytes_allocated(() => trim(edit hedge, plan, thickness)) / cubes
+  sim.bytes_allocated(() => trim(edit hedge, template, thickness)) / cubes
 }
 
 test "trimming does little work for each cube, whatever the shape and the thickness" {

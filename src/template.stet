@@ -1,4 +1,4 @@
-// A plan holds the silhouettes up against the block, and so says which cubes may stay.
+// A template holds the silhouettes up against the block, and so says which cubes may stay.
 import ./cubes { Block, Cube, Spot, View }
 import ./overhang { Limit }
 import ./silhouette { Silhouette, Square }
@@ -79,7 +79,7 @@ pub spec fn is_too_high(cube: Cube, max_height: Height?) -> Bool {
   max_height is some(layers) and cube.z >= layers
 }
 
-pub type Plan {
+pub type Template {
   pub readonly layout: Layout,
   pub readonly block: Block,
   pub readonly placements: List<Placement>,
@@ -126,22 +126,22 @@ spec fn is_centered(margin: Int, length: Int, room: Int) -> Bool {
   (far_margin - margin).abs() <= 1 and margin.abs() <= far_margin.abs()
 }
 
-// Whether the plan has each drawing in its own view.
-pub spec fn is_plan_for(plan: Plan, drawings: Drawings) -> Bool {
-  placed = plan.placements
+// Whether the template has each drawing in its own view.
+pub spec fn is_template_for(template: Template, drawings: Drawings) -> Bool {
+  placed = template.placements
   placed.size == (if drawings.top is none { 2 } else { 3 })
     and placed[0].silhouette == drawings.front
     and placed[1].silhouette == drawings.side
     and (drawings.top is none or drawings.top == placed[2].silhouette)
 }
 
-pub fn Plan.new(
+pub fn Template.new(
   drawings: Drawings,
   layout: Layout = Layout {},
   limit: Limit? = none,
   max_height: Height? = none,
-) -> Plan {
-  claim is_plan_for(result, drawings) and result.layout == layout and result.limit == limit
+) -> Template {
+  claim is_template_for(result, drawings) and result.layout == layout and result.limit == limit
   claim result.max_height == max_height
 
   Drawings { front, side, top } = drawings
@@ -162,7 +162,7 @@ pub fn Plan.new(
     placements.push(Placement { view: :top, silhouette, corner, is_mirrored: false })
   }
 
-  Plan { layout, block, placements, limit, max_height }
+  Template { layout, block, placements, limit, max_height }
 }
 
 fn unclipped_block(front: Silhouette, side: Silhouette, layout: Layout) -> Block {
@@ -173,13 +173,13 @@ fn unclipped_block(front: Silhouette, side: Silhouette, layout: Layout) -> Block
   }
 }
 
-pub fn Plan.without_limit(self) -> Plan { Plan { ..self, limit: none } }
+pub fn Template.without_limit(self) -> Template { Template { ..self, limit: none } }
 
-pub fn Plan.unclipped(self) -> Plan {
+pub fn Template.unclipped(self) -> Template {
   claim every cube: Cube { fits(result, cube) == suits_every_view(self, cube) }
 
   block = unclipped_block(@placements[0].silhouette, @placements[1].silhouette, @layout)
-  Plan { ..self, block, max_height: none }
+  Template { ..self, block, max_height: none }
 }
 
 fn upright(view: View, take silhouette: Silhouette, sink: Size, is_mirrored: Bool) -> Placement {
@@ -187,12 +187,12 @@ fn upright(view: View, take silhouette: Silhouette, sink: Size, is_mirrored: Boo
 }
 
 // Whether the cube is above the ground, and shows outside no silhouette.
-pub spec fn suits_every_view(plan: Plan, cube: Cube) -> Bool {
-  cube.z >= 0 and every placement in plan.placements { is_inside(placement, cube) }
+pub spec fn suits_every_view(template: Template, cube: Cube) -> Bool {
+  cube.z >= 0 and every placement in template.placements { is_inside(placement, cube) }
 }
 
-pub spec fn fits(plan: Plan, cube: Cube) -> Bool {
-  suits_every_view(plan, cube) and not is_too_high(cube, plan.max_height)
+pub spec fn fits(template: Template, cube: Cube) -> Bool {
+  suits_every_view(template, cube) and not is_too_high(cube, template.max_height)
 }
 
 // In any layout, a height that's as tall as both the front and the side takes nothing away.
@@ -204,29 +204,29 @@ pub proof fn tall_height_clips_nothing(
 ) {
   require layers >= drawings.front.height() and layers >= drawings.side.height()
 
-  spec capped = Plan(drawings, layout, limit, layers)
-  spec plain = Plan(drawings, layout, limit)
+  spec capped = Template(drawings, layout, limit, layers)
+  spec plain = Template(drawings, layout, limit)
   claim capped.block == plain.block
   claim every cube: Cube { fits(capped, cube) == fits(plain, cube) }
 }
 
 // The cubes that fit, as a list for claims.
-pub spec fn fitting(plan: Plan) -> [Cube] {
+pub spec fn fitting(template: Template) -> [Cube] {
   opaque
 
-  claim every cube: Cube { result.has(cube) == fits(plan, cube) }
+  claim every cube: Cube { result.has(cube) == fits(template, cube) }
 
-  plan.block.cubes_from(0, 0, 0).filter(cube => fits(plan, cube))
+  template.block.cubes_from(0, 0, 0).filter(cube => fits(template, cube))
 }
 
-pub fn Plan.allows(self, cube: Cube) -> Bool {
+pub fn Template.allows(self, cube: Cube) -> Bool {
   claim result == fits(self, cube)
 
   @block.has(cube) and @placements.all(placement => placement.covers(cube))
 }
 
 // Whether the other silhouettes and the height rule out every cube that could supply this square.
-pub fn Plan.has_conflict(self, placement: Placement, square: Square) -> Bool {
+pub fn Template.has_conflict(self, placement: Placement, square: Square) -> Bool {
   claim result == not any cube: Cube { fits(self, cube) and lines_up(placement, cube, square) }
 
   // Under a low height, most squares miss the block altogether, and need no walk through it.
@@ -248,7 +248,7 @@ pub fn Plan.has_conflict(self, placement: Placement, square: Square) -> Bool {
 
 // Returns what's left of the block once each silhouette has been cut through it. Some of it may
 // float.
-pub fn Plan.allowed_cubes(self) -> Set<Cube> {
+pub fn Template.allowed_cubes(self) -> Set<Cube> {
   claim every cube: Cube { result.has(cube) == fits(self, cube) }
 
   var allowed = Set<Cube>()
