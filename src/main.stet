@@ -25,8 +25,8 @@ data Options {
   thickness: trimming.Thickness = 1,  // the cubes that trimming leaves behind each square
   overhang: Limit?,                   // limit the steps sideways or down from the ground to a cube
   height: Height?,                    // clip the hedge flat at this many layers above the ground
-  plan: Bool,                         // add a planting plan to the report, layer by layer
-  size: render.Side = 400,            // the width and height of a frame
+  planting_plan: Bool,                // add a planting plan to the report, layer by layer
+  size: render.PictureSize = 400,     // the width and height of a frame
   turn: FrameCount = 18,              // the frames in a quarter turn
   pause: FrameCount = 12,             // the frames that each reveal is held for
 }
@@ -40,6 +40,7 @@ Options is cli.Cli {
   thickness as "--thickness CUBES",
   overhang as "--overhang CUBES",
   height as "--height CUBES",
+  planting_plan as "--plan",
   size as "--size PIXELS",
   turn as "--turn FRAMES",
   pause as "--pause FRAMES"
@@ -140,7 +141,9 @@ fn run(options: Options) {
           .missing_count()
   }
 
-  claim before report.describe(_, with_planting) { with_planting == options.plan }
+  claim before report.describe(_, with_planting_plan) {
+    with_planting_plan == options.planting_plan
+  }
 
   // That same hedge is filmed, and its report is the one that's saved and printed.
   claim before render.Scene.new(filmed) {
@@ -180,7 +183,7 @@ fn run(options: Options) {
   )
   var finished = sculpture.carve(chosen)
   finished.trim(options.thickness)
-  summary = report.describe(finished, options.plan)
+  summary = report.describe(finished, options.planting_plan)
   if options.out is some(folder) {
     save(folder.path(), finished, summary, options) catch failure {
       match failure {

@@ -1,6 +1,6 @@
 // The output folder, which holds one run's frames and its report.
 import io
-import ./render { Scene, Side }
+import ./render { Scene, PictureSize }
 import ./report
 import ./turntable { Still }
 
@@ -49,7 +49,7 @@ spec fn has_locked(folder: io.Folder, path: Path) -> Bool {
 
 // An earlier run's files go first, so that none of its frames is left at the end of a shorter
 // animation. The report comes last, so a folder that has one has all of its frames.
-pub fn save(path: Path, scene: Scene, stills: [Still], side: Side, summary: Str) {
+pub fn save(path: Path, scene: Scene, stills: [Still], size: PictureSize, summary: Str) {
   // It removes nothing but a run's files, and only once it's this run's turn.
   claim before io.Folder.remove(within, name, _) { has_locked(within, path) and is_output(name) }
   claim before io.Folder.remove(_, name, _) {
@@ -88,7 +88,7 @@ pub fn save(path: Path, scene: Scene, stills: [Still], side: Side, summary: Str)
 
   var frames = Frames()
   for still in stills {
-    picture = scene.picture(still.pose, side)
+    picture = scene.picture(still.pose, size)
     for _ in 0..still.frames {
       check_in_place(folder, path)
       name = "frame-{frames.size.zero_pad(4)}.ppm"

@@ -7,7 +7,7 @@ import ./rays { Grid, Hit, Ray }
 import ./sculpture { Sculpture }
 
 // The width and height of a picture, in pixels.
-pub type Side = Int where 16 <= it <= 4096
+pub type PictureSize = Int where 16 <= it <= 4096
 
 // Only the hedge is green, so that its outline is never in doubt.
 const dark_leaf = srgb(0x2c6b2a)
@@ -17,8 +17,9 @@ const terracotta = srgb(0xc0714c)
 const high_sky = srgb(0xbcd6f0)
 const low_sky = srgb(0xfdf3e4)
 
-// `hub` is the middle of the turntable's top.
-pub type Scene { grid: Grid, hub: Vec3, radius: F32, thickness: F32, height: F32 }
+// `hub` is the middle of the turntable's top. The block rises by `height` above that, and the rim
+// reaches `rim_height` below it.
+pub type Scene { grid: Grid, hub: Vec3, radius: F32, rim_height: F32, height: F32 }
 
 pub fn Scene.new(sculpture: Sculpture) -> Scene {
   claim every cube: Cube { result.grid.has(cube) == sculpture.hedge.has(cube) }
@@ -33,7 +34,13 @@ pub fn Scene.new(sculpture: Sculpture) -> Scene {
   }
 
   radius = reach * 1.04
-  Scene { grid: Grid(block, cubes), hub, radius, thickness: radius / 12, height: F32(block.height) }
+  Scene {
+    grid: Grid(block, cubes),
+    hub,
+    radius,
+    rim_height: radius / 12,
+    height: F32(block.height),
+  }
 }
 
 fn center_of(cube: Cube) -> Vec3 {
@@ -45,7 +52,7 @@ data Shot { camera: Camera, center: Vec3, span: F32, sun: Vec3 }
 
 fn Scene.shot(self, pose: Pose) -> Shot {
   camera = pose.camera()
-  half_height = (@height + @thickness) / 2
+  half_height = (@height + @rim_height) / 2
   half_extent = half_height * cos(pose.pitch) + @radius * sin(pose.pitch)
 
   // The sun stays with the viewer, so it's the hedge that seems to turn. For a reveal it swings
@@ -53,18 +60,18 @@ fn Scene.shot(self, pose: Pose) -> Shot {
   slant = (camera.up * 0.9 - camera.right * 0.7) * (1 - 0.94 * pose.reveal)
   Shot {
     camera,
-    center: @hub + vec3(0, 0, half_height - @thickness),
+    center: @hub + vec3(0, 0, half_height - @rim_height),
     span: max(@radius, half_extent) * 1.08,
     sun: (slant - camera.forward).normalize_or_zero(),
   }
 }
 
-pub fn Scene.picture(self, pose: Pose, side: Side) -> List<u8> {
+pub fn Scene.picture(self, pose: Pose, size: PictureSize) -> List<u8> {
   shot = @shot(pose)
-  rows = parallel.filled_by(side, row => {
+  rows = parallel.filled_by(size, row => {
     var bytes = List<u8>()
-    for column in 0..side {
-      color = @pixel(shot, vec2(F32(column), F32(row)), F32(side)).to_srgb()
+    for column in 0..size {
+      color = @pixel(shot, vec2(F32(column), F32(row)), F32(size)).to_srgb()
       for level in [color.r, color.g, color.b] {
         bytes.push(u8((level * 255 + 0.5).to_int_clamped(0, 255)))
       }
@@ -73,7 +80,7 @@ pub fn Scene.picture(self, pose: Pose, side: Side) -> List<u8> {
     bytes
   })
 
-  var ppm = copy "P6\n{side} {side}\n255\n".bytes
+  var ppm = copy "P6\n{size} {size}\n255\n".bytes
   for row in rows { ppm.extend(row) }
   ppm
 }
@@ -81,13 +88,13 @@ pub fn Scene.picture(self, pose: Pose, side: Side) -> List<u8> {
 // Four samples in a tilted square smooth the edges.
 const samples = [vec2(0.375, 0.125), vec2(0.875, 0.375), vec2(0.625, 0.875), vec2(0.125, 0.625)]
 
-fn Scene.pixel(self, shot: Shot, corner: Vec2, side: F32) -> Rgb {
+fn Scene.pixel(self, shot: Shot, corner: Vec2, size: F32) -> Rgb {
   camera = shot.camera
-  start = shot.center - camera.forward * (@radius + @height + @thickness)
-  sky = high_sky.mix(low_sky, corner.y / side)
+  start = shot.center - camera.forward * (@radius + @height + @rim_height)
+  sky = high_sky.mix(low_sky, corner.y / size)
   var total = shading.black
   for sample in samples {
-    offset = ((corner + sample) * (2 / side) - vec2(1, 1)) * shot.span
+    offset = ((corner + sample) * (2 / size) - vec2(1, 1)) * shot.span
     origin = start + camera.right * offset.x - camera.up * offset.y
     total += @color_along(Ray { origin, direction: camera.forward }, shot.sun) else sky
   }
@@ -164,7 +171,7 @@ fn Scene.turntable_hit(self, ray: Ray) -> (Vec3, Vec3)? {
   if half_chord_squared < 0 { return none }
   level_distance = -from_hub.dot(heading) - half_chord_squared.sqrt()
   on_rim = ray.at(level_distance / ray.direction.xy().length())
-  if not (-@thickness <= on_rim.z <= 0) { return none }
+  if not (-@rim_height <= on_rim.z <= 0) { return none }
   (on_rim, Vec3.of((on_rim - @hub).xy() * (1 / @radius), 0))
 }
 

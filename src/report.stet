@@ -1,7 +1,7 @@
 // The report that tells the designer which squares the hedge doesn't show, and why.
 import ./cubes { Cube, Spot, View }
 import ./hedge { Hedge }
-import ./planting
+import ./planting_plan
 import ./sculpture { Sculpture, carve, could_reach_ground, could_supply, missing_squares }
 import ./silhouette { Silhouette, Square }
 import ./template {
@@ -17,11 +17,14 @@ table title(view: View) -> Str {
   :top   => "Top"
 }
 
-pub fn describe(sculpture: Sculpture, with_planting: Bool = false) -> Text {
+pub fn describe(sculpture: Sculpture, with_planting_plan: Bool = false) -> Text {
   // It ends with this very hedge's planting plan, if that's wanted.
-  claim before planting.describe(planted) { with_planting and identical(planted, sculpture) }
-  claim if with_planting {
-    last planting.describe(_) returned ending and result.ends_with(ending)
+  claim before planting_plan.describe(planted) {
+    with_planting_plan and identical(planted, sculpture)
+  }
+
+  claim if with_planting_plan {
+    last planting_plan.describe(_) returned ending and result.ends_with(ending)
   }
 
   hedge = sculpture.hedge
@@ -53,7 +56,7 @@ pub fn describe(sculpture: Sculpture, with_planting: Bool = false) -> Text {
     }
   }
 
-  if with_planting { report += "\n" + planting.describe(sculpture) }
+  if with_planting_plan { report += "\n" + planting_plan.describe(sculpture) }
   report
 }
 

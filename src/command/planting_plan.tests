@@ -2,7 +2,7 @@
 import server/scenarios
 import ./helpers { check_printed }
 
-test "the plan shows each layer from above" with scenarios {
+test "the planting plan shows each layer from above" with scenarios {
   check_printed(
     ["###/#../#..", ".#/##/#."],
     "--plan",

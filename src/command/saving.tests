@@ -21,7 +21,8 @@ test "the frames and the report are saved in the folder" with scenarios {
   })
 }
 
-test "the plan is saved at the end of the report, and changes nothing else" with scenarios {
+test "the planting plan is saved at the end of the report, and changes nothing else"
+    with scenarios {
   with_drawings(() => {
     plain = run_command("ell tee --out a/b {short_film}").stdout
     frames = List.filled_by(13, number => frame(number))

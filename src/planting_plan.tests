@@ -2,7 +2,7 @@ import ./samples { three, two }
 import ./sculpture { carve }
 import ./template { Layout, Template }
 
-test "the plan is as wide and deep as the drawings, and as high as the highest cube" {
+test "the planting plan is as wide and deep as the drawings, and as high as the highest cube" {
   expect describe(carve(Template(three(".###./...../.###.", "####/####/####", "#")))) == """
     Plan: 3 wide, 4 deep, 1 high
       It needs 1 plant. Its longest overhang is 0.
