@@ -2,12 +2,13 @@
 part proofs/pieces
 
 import ./cubes { Cube, touches }
-import ./overhang { Limit, Overhangs }
+import ./overhang { MaxOverhang, Overhangs }
 import ./ways { Way, are_joined, overhangs_at_most }
 
 // Each piece has one root, which stands on the ground and has a rank of 0. Every other cube touches
 // one of a lower rank, so following the ranks downward always ends on the ground. A hedge that was
-// grown within a limit also keeps track of its overhangs, and refuses any cut that would break it.
+// grown within an overhang limit also keeps track of its overhangs, and refuses any cut that would
+// break it.
 pub type Hedge { ranks: Map<Cube, Size>, overhangs: Overhangs? = none }
   claim every cube, rank in @ranks { is_held(@ranks, cube, rank) }
   claim has_roots_apart(@ranks, @ranks.keys())
@@ -66,12 +67,14 @@ pub spec fn keeps_within(hedge: Hedge, most: Int) -> Bool {
   }
 }
 
-pub proof fn keeps_its_limit(hedge: Hedge) {
-  claim if hedge.limit() is some(limit) { keeps_within(hedge, limit) }
+pub proof fn keeps_its_max_overhang(hedge: Hedge) {
+  claim if hedge.max_overhang() is some(max_overhang) { keeps_within(hedge, max_overhang) }
 
   if hedge.overhangs is some(limited) {
     prove every cube: Cube {
-      if hedge.has(cube) { overhangs_at_most(hedge.ranks.keys(), cube, limited.limit) }
+      if hedge.has(cube) {
+        overhangs_at_most(hedge.ranks.keys(), cube, limited.max_overhang)
+      }
     } by {
       overhang.none_exceeds(limited, hedge.ranks.keys(), cube)
     }
@@ -80,7 +83,7 @@ pub proof fn keeps_its_limit(hedge: Hedge) {
 
 pub fn Hedge.has(self, cube: Cube) -> Bool { @ranks.has(cube) }
 pub fn Hedge.size(self) -> Size { @ranks.size }
-pub fn Hedge.limit(self) -> Limit? { @overhangs?.limit }
+pub fn Hedge.max_overhang(self) -> MaxOverhang? { @overhangs?.max_overhang }
 
 pub fn Hedge.piece_count(self) -> Int {
   // It counts a list that has one cube from each piece.
@@ -123,7 +126,7 @@ pub spec fn can_hold(hedge: Hedge, cube: Cube) -> Bool {
 // Grows up from the ground into as much of the room as it can reach. A piece's root is the first of
 // its ground cubes in the room's order.
 pub fn Hedge.grow(room: Set<Cube>) -> Hedge {
-  claim result.limit() is none
+  claim result.max_overhang() is none
   claim every cube: Cube {
     if result.has(cube) { room.has(cube) }
   }
@@ -160,20 +163,20 @@ pub fn Hedge.grow(room: Set<Cube>) -> Hedge {
   Hedge { ranks }
 }
 
-// Grows into just the cubes of the room that are within the limit.
-pub fn Hedge.grow_within(room: Set<Cube>, limit: Limit) -> Hedge {
+// Grows into just the cubes of the room that are within the overhang limit.
+pub fn Hedge.grow_within(room: Set<Cube>, max_overhang: MaxOverhang) -> Hedge {
   proved require every cube in room { cube.z >= 0 }
-  claim result.limit() == limit
+  claim result.max_overhang() == max_overhang
   claim every cube: Cube {
-    result.has(cube) == overhangs_at_most(room.keys(), cube, limit)
+    result.has(cube) == overhangs_at_most(room.keys(), cube, max_overhang)
   }
 
-  overhangs = Overhangs(room, limit)
+  overhangs = Overhangs(room, max_overhang)
   grown = Hedge.grow(room.filter(cube => overhangs.has(cube)))
   prove every cube: Cube {
     if overhangs.has(cube) { grown.has(cube) }
   } by {
-    ways.borne_within(room.keys(), cube, limit, limit, other => grown.has(other))
+    ways.borne_within(room.keys(), cube, max_overhang, max_overhang, other => grown.has(other))
   }
 
   Hedge { ..grown, overhangs }
@@ -263,11 +266,11 @@ pub spec fn splits_no_piece(before: Hedge, after: Hedge) -> Bool {
 }
 
 // Removes the cube if each of its neighbors has something else of a lower rank to hold on to, and
-// the limit allows it. That's quick to tell, but it misses a cube that could go if the ranks were
-// worked out again.
+// the overhang limit allows it. That's quick to tell, but it misses a cube that could go if the
+// ranks were worked out again.
 pub fn Hedge.cut_if_loose(edit self, cube: Cube) -> Bool {
   claim differs_by_cut(old self, self, cube, result) and splits_no_piece(old self, self)
-  claim @limit() == (old self).limit()
+  claim @max_overhang() == (old self).max_overhang()
 
   if not @has(cube) { return false }
   for neighbor in cube.neighbors() {
@@ -290,7 +293,7 @@ pub fn Hedge.cut_if_loose(edit self, cube: Cube) -> Bool {
 
 // The last check before a cut. If the limit lets the cube go, this takes it out of the overhangs.
 fn release(edit overhangs: Overhangs?, cube: Cube) -> Bool {
-  claim overhangs?.limit == (old overhangs)?.limit
+  claim overhangs?.max_overhang == (old overhangs)?.max_overhang
   claim if old overhangs is some(before) and overhangs is some(after) {
     every other: Cube {
       after.has(other) == (before.has(other) and not (result and other == cube))
@@ -309,11 +312,11 @@ fn Hedge.is_held_without(self, cube: Cube, is_lost: fn(Cube) -> Bool) -> Bool {
       .any(other => not is_lost(other) and @ranks.get(other) is some(lower) and lower < rank)
 }
 
-// Removes the cube unless that would leave another floating or beyond the limit, or split a piece
-// in two. Only the branch that it held up is grown again, for its new ranks.
+// Removes the cube unless that would leave another floating or overhanging too far, or split a
+// piece in two. Only the branch that it held up is grown again, for its new ranks.
 pub fn Hedge.cut_if_rest_stands(edit self, cube: Cube) -> Bool {
   claim differs_by_cut(old self, self, cube, result) and splits_no_piece(old self, self)
-  claim @limit() == (old self).limit()
+  claim @max_overhang() == (old self).max_overhang()
 
   rank = @ranks.get(cube) else return false
 
@@ -439,7 +442,7 @@ fn Hedge.regrow(self, branch: Set<Cube>, stem: Cube) -> Map<Cube, Size> {
 
 // Whether the only way from `start` to its root leads through `stem`. Most such twigs are short, so
 // this spares most cubes the cost of growing their branch again. It looks nearby first, since in
-// the solid parts that a low limit leaves, a way around the stem is close by.
+// the solid parts that a low overhang limit leaves, a way around the stem is close by.
 fn Hedge.hangs_from(self, start: Cube, stem: Cube) -> Bool {
   require @has(stem)
 

@@ -4,13 +4,13 @@ import io
 import system
 import ./hedge { keeps_within, splits_no_piece }
 import ./output
-import ./overhang { Limit }
+import ./overhang { MaxOverhang }
 import ./render
 import ./report
 import ./sculpture { Sculpture }
 import ./search
 import ./silhouette { Silhouette, is_drawn_in }
-import ./template { Drawings, Height, Layout, Template, is_template_for }
+import ./template { Drawings, MaxHeight, Layout, Template, is_template_for }
 import ./trimming
 import ./turntable { FrameCount }
 
@@ -23,8 +23,8 @@ data Options {
   shift: search.Reach = 4,            // the farthest that a silhouette may be shifted
   no_mirror: Bool,                    // don't mirror a silhouette, as for lettering
   thickness: trimming.Thickness = 1,  // the cubes that trimming leaves behind each square
-  overhang: Limit?,                   // limit the steps sideways or down from the ground to a cube
-  height: Height?,                    // clip the hedge flat at this many layers above the ground
+  overhang: MaxOverhang?,             // limit the steps sideways or down from the ground to a cube
+  height: MaxHeight?,                 // clip the hedge flat at this many layers above the ground
   planting_plan: Bool,                // add a planting plan to the report, layer by layer
   size: render.PictureSize = 400,     // the width and height of a frame
   turn: FrameCount = 18,              // the frames in a quarter turn
@@ -104,7 +104,7 @@ fn run(options: Options) {
     last search.best_template(_, reach, may_mirror, _, _) returned best
       and (reach == options.shift and may_mirror != options.no_mirror)
       and identical(finished.template, best)
-      and finished.template.limit == options.overhang
+      and finished.template.max_overhang == options.overhang
       and finished.template.max_height == options.height
       and search.is_allowed(finished.template.layout, options.shift, not options.no_mirror)
   }
@@ -121,7 +121,7 @@ fn run(options: Options) {
 
   // None of its cubes overhangs by more than the limit that was asked for.
   claim before report.describe(finished, _) {
-    if options.overhang is some(limit) { keeps_within(finished.hedge, limit) }
+    if options.overhang is some(max_overhang) { keeps_within(finished.hedge, max_overhang) }
   }
 
   // None is above the height that was asked for. The first layer has a z of 0.

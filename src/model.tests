@@ -108,12 +108,12 @@ pub fn overhangs(places: Set<Place>) -> Map<Place, Int> {
   }
 }
 
-// Limits that small drawings can reach.
-pub type SmallLimit = Int where 0 <= it <= 4
+// Overhangs that small drawings can reach.
+pub type SmallOverhang = Int where 0 <= it <= 4
 
 // Returns the cubes that neither float nor overhang by more than the limit.
-pub fn standing(places: Set<Place>, limit: Int?) -> Set<Place> {
-  most = limit else return without_floating(places)
+pub fn standing(places: Set<Place>, max_overhang: Int?) -> Set<Place> {
+  most = max_overhang else return without_floating(places)
   Set.of(overhangs(places).filter((_, count) => count <= most).keys())
 }
 
@@ -140,8 +140,8 @@ fn clipped(places: Set<Place>, max_height: Int?) -> Set<Place> {
   places.filter(place => max_height is not some(layers) or place.2 + 1 <= layers)
 }
 
-pub fn carved(stencils: [Stencil], limit: Int?, max_height: Int?) -> Set<Place> {
-  standing(clipped(fitting(stencils), max_height), limit)
+pub fn carved(stencils: [Stencil], max_overhang: Int?, max_height: Int?) -> Set<Place> {
+  standing(clipped(fitting(stencils), max_height), max_overhang)
 }
 
 // Returns the (row, column) of each mark that no cube is seen in.
@@ -154,12 +154,12 @@ pub fn missing(places: Set<Place>, view: Int, stencil: Stencil) -> List<(Int, In
 pub fn findings(
   stencils: [Stencil],
   view: Int,
-  limit: Int?,
+  max_overhang: Int?,
   max_height: Int?,
 ) -> (List<Text>, Int) {
   stencil = stencils[view]
   drawn = marks(stencil.drawing)
-  lost = missing(carved(stencils, limit, max_height), view, stencil)
+  lost = missing(carved(stencils, max_overhang, max_height), view, stencil)
   if lost.is_empty() { return ([], 0) }
 
   var lines = List<Text>()

@@ -6,21 +6,21 @@ import ./cubes { Cube, touches }
 import ./ways { overhangs_at_most, step_overhang }
 
 // The most overhang that's allowed. Where it's optional, none means that there's no limit.
-pub type Limit = Int where it >= 0
+pub type MaxOverhang = Int where it >= 0
 
-pub spec fn permits(limit: Limit?, overhang: Int) -> Bool {
-  limit is not some(most) or overhang <= most
+pub spec fn permits(max_overhang: MaxOverhang?, overhang: Int) -> Bool {
+  max_overhang is not some(most) or overhang <= most
 }
 
 type Counts = Map<Cube, Size>
 
 // A set of cubes in which none overhangs by more than the limit.
-pub type Overhangs { pub readonly limit: Limit, counts: Counts }
-  claim is_sound(@counts, @limit)
+pub type Overhangs { pub readonly max_overhang: MaxOverhang, counts: Counts }
+  claim is_sound(@counts, @max_overhang)
 
-spec fn is_sound(counts: Counts, limit: Limit?) -> Bool {
+spec fn is_sound(counts: Counts, max_overhang: MaxOverhang?) -> Bool {
   every cube, count in counts {
-    cube.z >= 0 and permits(limit, count) and is_supported(counts, cube, count)
+    cube.z >= 0 and permits(max_overhang, count) and is_supported(counts, cube, count)
   }
 }
 
@@ -39,30 +39,33 @@ spec fn is_counted(counts: Counts, cube: Cube, most: Int) -> Bool {
 // Each cube is within the limit, by a way through the set's own cubes.
 pub proof fn none_exceeds(overhangs: Overhangs, cubes: [Cube], cube: Cube) {
   require overhangs.has(cube) and every other: Cube { cubes.has(other) == overhangs.has(other) }
-  claim overhangs_at_most(cubes, cube, overhangs.limit)
+  claim overhangs_at_most(cubes, cube, overhangs.max_overhang)
 
-  count_has_a_way(overhangs.counts, overhangs.limit, cubes, cube, overhangs.limit)
+  count_has_a_way(overhangs.counts, overhangs.max_overhang, cubes, cube, overhangs.max_overhang)
 }
 
 // Keeps as much of the room as is within the limit.
-pub fn Overhangs.new(room: Set<Cube>, limit: Limit) -> Overhangs {
+pub fn Overhangs.new(room: Set<Cube>, max_overhang: MaxOverhang) -> Overhangs {
   proved require every cube in room { cube.z >= 0 }
-  claim result.limit == limit
+  claim result.max_overhang == max_overhang
   claim every cube: Cube {
-    result.has(cube) == overhangs_at_most(room.keys(), cube, limit)
+    result.has(cube) == overhangs_at_most(room.keys(), cube, max_overhang)
   }
 
-  counts = measure(room, limit)
+  counts = measure(room, max_overhang)
   prove every cube: Cube {
-    counts.has(cube) == overhangs_at_most(room.keys(), cube, limit)
+    counts.has(cube) == overhangs_at_most(room.keys(), cube, max_overhang)
   } by {
-    if counts.has(cube) { count_has_a_way(counts, limit, room.keys(), cube, limit) }
-    if overhangs_at_most(room.keys(), cube, limit) {
-      way_has_a_count(counts, limit, room, room.keys(), cube, limit)
+    if counts.has(cube) {
+      count_has_a_way(counts, max_overhang, room.keys(), cube, max_overhang)
+    }
+
+    if overhangs_at_most(room.keys(), cube, max_overhang) {
+      way_has_a_count(counts, max_overhang, room, room.keys(), cube, max_overhang)
     }
   }
 
-  Overhangs { limit, counts }
+  Overhangs { max_overhang, counts }
 }
 
 pub fn Overhangs.has(self, cube: Cube) -> Bool { @counts.has(cube) }
@@ -71,7 +74,7 @@ pub fn Overhangs.has(self, cube: Cube) -> Bool { @counts.has(cube) }
 // led through it are counted again. A dry run gives the same answer, but removes nothing.
 pub fn Overhangs.cut_if_rest_holds(edit self, cube: Cube, is_dry_run: Bool = false) -> Bool {
   require @has(cube)
-  claim @limit == old @limit
+  claim @max_overhang == old @max_overhang
   claim every other: Cube {
     @has(other) == ((old self).has(other) and not (result and not is_dry_run and other == cube))
   }
@@ -79,7 +82,7 @@ pub fn Overhangs.cut_if_rest_holds(edit self, cube: Cube, is_dry_run: Bool = fal
   branch = take_branch(edit @counts, cube)
   rest = branch.keys().filter(other => other != cube)
   border = rest.flat_map(other => other.neighbors().filter(neighbor => @counts.has(neighbor)))
-  settle(edit @counts, border, Set.of(rest), @limit)
+  settle(edit @counts, border, Set.of(rest), @max_overhang)
   rest_holds = rest.all(other => @counts.has(other))
   if rest_holds and not is_dry_run { return true }
 
@@ -95,7 +98,7 @@ pub fn Overhangs.cut_if_rest_holds(edit self, cube: Cube, is_dry_run: Bool = fal
     @counts[other] = count
   }
 
-  proof sound_if_restored(old @counts, @counts, @limit)
+  proof sound_if_restored(old @counts, @counts, @max_overhang)
   rest_holds
 }
 
@@ -186,22 +189,22 @@ pub fn longest_overhang(cubes: [Cube]) -> Size? {
 }
 
 // Whether a step from the tip can't lower this cube's count, or give it one.
-spec fn has_spread_to(counts: Counts, tip: Cube, cube: Cube, limit: Limit?) -> Bool {
+spec fn has_spread_to(counts: Counts, tip: Cube, cube: Cube, max_overhang: MaxOverhang?) -> Bool {
   so_far = counts.get(tip) else return true
   count = so_far + step_overhang(tip, cube)
-  not permits(limit, count) or is_counted(counts, cube, count)
+  not permits(max_overhang, count) or is_counted(counts, cube, count)
 }
 
-spec fn has_spread(counts: Counts, tip: Cube, room: Set<Cube>, limit: Limit?) -> Bool {
+spec fn has_spread(counts: Counts, tip: Cube, room: Set<Cube>, max_overhang: MaxOverhang?) -> Bool {
   every cube in room {
-    if touches(tip, cube) { has_spread_to(counts, tip, cube, limit) }
+    if touches(tip, cube) { has_spread_to(counts, tip, cube, max_overhang) }
   }
 }
 
-spec fn is_settled(counts: Counts, room: Set<Cube>, limit: Limit?) -> Bool {
+spec fn is_settled(counts: Counts, room: Set<Cube>, max_overhang: MaxOverhang?) -> Bool {
   (every foot in room {
     if foot.z == 0 { is_counted(counts, foot, 0) }
-  }) and every tip, _ in counts { has_spread(counts, tip, room, limit) }
+  }) and every tip, _ in counts { has_spread(counts, tip, room, max_overhang) }
 }
 
 // Whether counts have only been added or lowered, and only in the room.
@@ -211,9 +214,9 @@ spec fn has_improved(before: Counts, after: Counts, room: Set<Cube>) -> Bool {
 }
 
 // Returns the overhang of each cube of the room that's within the limit, and doesn't float.
-fn measure(room: Set<Cube>, limit: Limit?) -> Counts {
+fn measure(room: Set<Cube>, max_overhang: MaxOverhang?) -> Counts {
   proved require every cube in room { cube.z >= 0 }
-  claim is_sound(result, limit) and is_settled(result, room, limit)
+  claim is_sound(result, max_overhang) and is_settled(result, room, max_overhang)
   claim every cube, _ in result { room.has(cube) }
 
   feet = room.keys().filter(cube => cube.z == 0)
@@ -226,28 +229,33 @@ fn measure(room: Set<Cube>, limit: Limit?) -> Counts {
     counts[foot] = 0
   }
 
-  settle(edit counts, feet, room, limit)
+  settle(edit counts, feet, room, max_overhang)
   counts
 }
 
 // Spreads from the queue's cubes into the room, until no count there can be lowered. Only a way
 // that leads downward can beat one with fewer steps, so few cubes are queued twice.
-fn settle(edit counts: Counts, take queue: List<Cube>, room: Set<Cube>, limit: Limit?) {
-  proved require is_sound(counts, limit) and every cube in room { cube.z >= 0 }
+fn settle(
+  edit counts: Counts,
+  take queue: List<Cube>,
+  room: Set<Cube>,
+  max_overhang: MaxOverhang?,
+) {
+  proved require is_sound(counts, max_overhang) and every cube in room { cube.z >= 0 }
   proved require every tip in queue { counts.has(tip) }
-  claim is_sound(counts, limit) and has_improved(old counts, counts, room)
+  claim is_sound(counts, max_overhang) and has_improved(old counts, counts, room)
   spec is_all_queued = every tip, _ in (old counts) { (old queue).has(tip) }
   claim if is_all_queued {
-    every tip, _ in counts { has_spread(counts, tip, room, limit) }
+    every tip, _ in counts { has_spread(counts, tip, room, max_overhang) }
   }
 
   var done = 0
   while done < queue.size {
-    invariant is_sound(counts, limit) and has_improved(old counts, counts, room)
+    invariant is_sound(counts, max_overhang) and has_improved(old counts, counts, room)
     invariant every cube in queue { counts.has(cube) }
     invariant if is_all_queued {
       every cube, _ in counts {
-        queue[done..].has(cube) or has_spread(counts, cube, room, limit)
+        queue[done..].has(cube) or has_spread(counts, cube, room, max_overhang)
       }
     }
 
@@ -255,29 +263,32 @@ fn settle(edit counts: Counts, take queue: List<Cube>, room: Set<Cube>, limit: L
     done += 1
     neighbors = tip.neighbors()
     for tried, cube in neighbors {
-      invariant is_sound(counts, limit) and has_improved(old counts, counts, room)
+      invariant is_sound(counts, max_overhang) and has_improved(old counts, counts, room)
       invariant done <= queue.size
         and counts.has(tip)
         and every other in queue { counts.has(other) }
       invariant every other in neighbors[..tried] {
-        if room.has(other) { has_spread_to(counts, tip, other, limit) }
+        if room.has(other) { has_spread_to(counts, tip, other, max_overhang) }
       }
 
       invariant if is_all_queued {
         every other, _ in counts {
-          other == tip or queue[done..].has(other) or has_spread(counts, other, room, limit)
+          other == tip or queue[done..].has(other) or has_spread(counts, other, room, max_overhang)
         }
       }
 
-      if room.has(cube) and lower(edit counts, tip, cube, limit) { queue.push(cube) }
+      if room.has(cube) and lower(edit counts, tip, cube, max_overhang) { queue.push(cube) }
     }
   }
 }
 
 // Counts the cube by way of the tip beside it, if that's allowed and is the best way so far.
-fn lower(edit counts: Counts, tip: Cube, cube: Cube, limit: Limit?) -> Bool {
-  proved require is_sound(counts, limit) and counts.has(tip) and touches(tip, cube) and cube.z >= 0
-  claim is_sound(counts, limit) and has_spread_to(counts, tip, cube, limit)
+fn lower(edit counts: Counts, tip: Cube, cube: Cube, max_overhang: MaxOverhang?) -> Bool {
+  proved require is_sound(counts, max_overhang)
+    and counts.has(tip)
+    and touches(tip, cube)
+    and cube.z >= 0
+  claim is_sound(counts, max_overhang) and has_spread_to(counts, tip, cube, max_overhang)
   claim every other, count in old counts { is_counted(counts, other, count) }
   claim every other: Cube {
     if result and other == cube {
@@ -288,7 +299,7 @@ fn lower(edit counts: Counts, tip: Cube, cube: Cube, limit: Limit?) -> Bool {
   }
 
   count = counts[tip] + step_count(tip, cube)
-  if limit is some(most) and count > most { return false }
+  if max_overhang is some(most) and count > most { return false }
   if counts.get(cube) is some(best) and best <= count { return false }
   counts[cube] = count
   true

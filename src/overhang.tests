@@ -1,5 +1,5 @@
 import random
-import ./model { Place, SmallLimit }
+import ./model { Place, SmallOverhang }
 import ./samples { cubes_at, thicket }
 
 fn longest_of(places: [Place]) -> Size? { longest_overhang(cubes_at(places).keys()) }
@@ -25,14 +25,17 @@ test "each cube's overhang matches the model's" (seed: u16) {
   expect by_place(measure(cubes_at(places.keys()), none)) == model.overhangs(places)
 }
 
-test "a cut is refused just if another cube would exceed the limit" (seed: u16, limit: SmallLimit) {
-  var overhangs = Overhangs(cubes_at(thicket(seed).keys()), limit)
-  var places = model.standing(thicket(seed), limit)
+test "a cut is refused just if another cube would exceed the limit" (
+  seed: u16,
+  max_overhang: SmallOverhang,
+) {
+  var overhangs = Overhangs(cubes_at(thicket(seed).keys()), max_overhang)
+  var places = model.standing(thicket(seed), max_overhang)
   var order = places.keys(), rng = random.new(seed)
   rng.shuffle(edit order)
   for (x, y, z) in order {
     rest = places.filter(place => place != (x, y, z))
-    could_go = model.standing(rest, limit) == rest
+    could_go = model.standing(rest, max_overhang) == rest
     expect overhangs.cut_if_rest_holds(Cube { x, y, z }, is_dry_run: true) == could_go
     expect overhangs.cut_if_rest_holds(Cube { x, y, z }) == could_go
     if could_go { places = rest }

@@ -30,7 +30,7 @@ pub fn describe(sculpture: Sculpture, with_planting_plan: Bool = false) -> Text 
   hedge = sculpture.hedge
   size = hedge.size().with_noun("cube", "cubes")
   var report = "{opening}{size}, in {hedge.piece_count().with_noun("piece", "pieces")}.\n"
-  unlimited = hedge_without_limit(sculpture.template)
+  unlimited = hedge_at_any_overhang(sculpture.template)
   unclipped = sculpture.template.unclipped()
   for placement in sculpture.template.placements {
     missing = missing_squares(hedge, placement)
@@ -144,7 +144,7 @@ table Reason  | text: Str {
   overhanging | "its cubes would overhang too far"
 }
 
-spec fn could_supply_without_limit(
+spec fn could_supply_at_any_overhang(
   template: Template,
   placement: Placement,
   square: Square,
@@ -156,14 +156,14 @@ spec fn could_supply_without_limit(
 
 // Returns what would stand at the same height with no limit on overhangs, or none if there's no
 // limit to lift.
-fn hedge_without_limit(template: Template) -> Hedge? {
-  claim (result is none) == (template.limit is none)
+fn hedge_at_any_overhang(template: Template) -> Hedge? {
+  claim (result is none) == (template.max_overhang is none)
   claim if result is some(full) {
     every cube: Cube { full.has(cube) == could_reach_ground(template, cube) }
   }
 
-  if template.limit is none { return none }
-  carve(template.without_limit()).hedge
+  if template.max_overhang is none { return none }
+  carve(template.with_any_overhang()).hedge
 }
 
 fn reason(
@@ -171,11 +171,12 @@ fn reason(
   unclipped: Template,
   placement: Placement,
   square: Square,
-  is_missing_without_limit: Bool,
+  is_missing_at_any_overhang: Bool,
 ) -> Reason {
   // Only a square that no cube could supply is given a reason.
   proved require not could_supply(template, placement, square)
-  proved require is_missing_without_limit != could_supply_without_limit(template, placement, square)
+  proved require is_missing_at_any_overhang
+    != could_supply_at_any_overhang(template, placement, square)
   proved require every cube: Cube { fits(unclipped, cube) == suits_every_view(template, cube) }
 
   // Some cubes could show it without spoiling another view, and all of those are above the height.
@@ -190,7 +191,7 @@ fn reason(
       })
 
   // Since no cube can supply it, one that fits is beyond the limit or has no way to the ground.
-  claim (result == :overhanging) == could_supply_without_limit(template, placement, square)
+  claim (result == :overhanging) == could_supply_at_any_overhang(template, placement, square)
   claim (result is :floating | :overhanging)
     == any cube: Cube { lines_up(placement, cube, square) and fits(template, cube) }
 
@@ -204,7 +205,7 @@ fn reason(
     any cube: Cube { lines_up(placement, cube, square) and cube.z >= 0 }
   }
 
-  if not is_missing_without_limit { return :overhanging }
+  if not is_missing_at_any_overhang { return :overhanging }
   spot = placement.spot_of(square)
   if placement.view != :top and spot.up < 0 { return :buried }
   if unclipped.has_conflict(placement, square) { return :conflict }

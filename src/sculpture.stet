@@ -15,8 +15,8 @@ pub type Sculpture { pub readonly template: Template, pub readonly hedge: Hedge 
   }
 
   // No cube overhangs by more than the limit.
-  claim @hedge.limit() == @template.limit
-  claim if @template.limit is some(limit) { keeps_within(@hedge, limit) }
+  claim @hedge.max_overhang() == @template.max_overhang
+  claim if @template.max_overhang is some(max_overhang) { keeps_within(@hedge, max_overhang) }
 
   // A square is missing just if no cube could supply it. This holds after trimming too.
   claim every placement in @template.placements {
@@ -31,10 +31,10 @@ pub spec fn could_supply(template: Template, placement: Placement, square: Squar
   }
 }
 
-// Whether the cube has a way to the ground through cubes that fit, which keeps to the limit.
+// Whether the cube has a way to the ground through cubes that fit, within the overhang limit.
 pub spec fn could_stand(template: Template, cube: Cube) -> Bool {
-  limit = template.limit else return could_reach_ground(template, cube)
-  overhangs_at_most(fitting(template), cube, limit)
+  max_overhang = template.max_overhang else return could_reach_ground(template, cube)
+  overhangs_at_most(fitting(template), cube, max_overhang)
 }
 
 // Whether any way at all leads from the cube to the ground through cubes that fit.
@@ -56,36 +56,36 @@ pub spec fn fewest_missing_from(template: Template, placement: Placement) -> Int
 pub fn carve(take template: Template) -> Sculpture {
   claim result.template == old template
 
-  // Nothing is cut away unless it doesn't fit, or would float or exceed the limit.
+  // Nothing is cut away unless it doesn't fit, or would float or overhang too far.
   claim every cube: Cube { result.hedge.has(cube) == could_stand(old template, cube) }
-  claim if (old template).limit is none {
+  claim if (old template).max_overhang is none {
     every cube: Cube {
       if fits(old template, cube) and can_hold(result.hedge, cube) { result.hedge.has(cube) }
     }
   }
 
   room = template.allowed_cubes()
-  grown = if template.limit is some(limit) {
-    Hedge.grow_within(room, limit)
+  grown = if template.max_overhang is some(max_overhang) {
+    Hedge.grow_within(room, max_overhang)
   } else {
     Hedge.grow(room)
   }
 
   prove every cube: Cube { grown.has(cube) == could_stand(template, cube) } by {
-    if template.limit is some(limit) {
+    if template.max_overhang is some(max_overhang) {
       if grown.has(cube) {
-        ways.borne_among_more(room.keys(), fitting(template), cube, limit, limit)
+        ways.borne_among_more(room.keys(), fitting(template), cube, max_overhang, max_overhang)
       }
 
       if could_stand(template, cube) {
-        ways.borne_among_more(fitting(template), room.keys(), cube, limit, limit)
+        ways.borne_among_more(fitting(template), room.keys(), cube, max_overhang, max_overhang)
       }
     } else {
       has_all_that_could_stand(grown, template, cube)
     }
   }
 
-  proof hedge.keeps_its_limit(grown)
+  proof hedge.keeps_its_max_overhang(grown)
   Sculpture { hedge: grown, template: template }
 }
 
@@ -136,5 +136,5 @@ pub fn Sculpture.trim(edit self, thickness: Thickness) {
   claim splits_no_piece(old @hedge, @hedge)
 
   trimming.trim(edit @hedge, @template, thickness)
-  proof hedge.keeps_its_limit(@hedge)
+  proof hedge.keeps_its_max_overhang(@hedge)
 }

@@ -1,4 +1,4 @@
-import ./model { Sketch, SmallHeight, SmallLimit }
+import ./model { Sketch, SmallHeight, SmallOverhang }
 import ./samples { Nudge, drawings_of, places_of, stencils_of, texts_of, two }
 
 test "the cubes and the missing squares match the model" (
@@ -6,15 +6,15 @@ test "the cubes and the missing squares match the model" (
   side: Sketch,
   top: Sketch?,
   nudge: Nudge,
-  most: SmallLimit,
+  most: SmallOverhang,
   layers: SmallHeight,
 ) {
-  limit: SmallLimit? = each(none, most)
+  max_overhang: SmallOverhang? = each(none, most)
   max_height: SmallHeight? = each(none, layers)
   texts = texts_of(front, side, top) else return
-  sculpture = carve(Template(drawings_of(texts), nudge.layout(), limit, max_height))
+  sculpture = carve(Template(drawings_of(texts), nudge.layout(), max_overhang, max_height))
   stencils = stencils_of(sculpture.template, texts)
-  expected = model.carved(stencils, limit, max_height)
+  expected = model.carved(stencils, max_overhang, max_height)
   expect places_of(sculpture.hedge) == expected
   for view, placement in sculpture.template.placements {
     missing = missing_squares(sculpture.hedge, placement)

@@ -2,9 +2,9 @@
 import parallel
 import ./cubes { Spot }
 import ./flood { quick_missing_count }
-import ./overhang { Limit }
+import ./overhang { MaxOverhang }
 import ./sculpture { carve, could_supply, fewest_missing, fewest_missing_from }
-import ./template { Drawings, Height, Layout, Template, is_template_for }
+import ./template { Drawings, MaxHeight, Layout, Template, is_template_for }
 
 // The farthest that a silhouette may be shifted. The number of layouts grows with its fourth power.
 pub type Reach = Int where 0 <= it <= 16
@@ -45,20 +45,20 @@ pub fn best_template(
   drawings: Drawings,
   reach: Reach,
   may_mirror: Bool,
-  limit: Limit? = none,
-  max_height: Height? = none,
+  max_overhang: MaxOverhang? = none,
+  max_height: MaxHeight? = none,
 ) -> Template {
   claim is_template_for(result, drawings) and is_allowed(result.layout, reach, may_mirror)
-  claim result.limit == limit and result.max_height == max_height
+  claim result.max_overhang == max_overhang and result.max_height == max_height
   claim carve(result).missing_count()
-    <= carve(Template(drawings, Layout {}, limit, max_height)).missing_count()
+    <= carve(Template(drawings, Layout {}, max_overhang, max_height)).missing_count()
   claim every layout: Layout {
     if is_allowed(layout, reach, may_mirror) and is_worth_trying(layout, drawings) {
-      not is_better(Template(drawings, layout, limit, max_height), result)
+      not is_better(Template(drawings, layout, max_overhang, max_height), result)
     }
   }
 
-  as_drawn = Template(drawings, Layout {}, limit, max_height)
+  as_drawn = Template(drawings, Layout {}, max_overhang, max_height)
   to_beat = carve(as_drawn).missing_count()
   if to_beat == 0 { return as_drawn }
 
@@ -70,10 +70,10 @@ pub fn best_template(
   candidates = layouts(drawings, reach, may_mirror)
   scores = parallel.map(
     candidates,
-    layout => score_of(drawings, layout, limit, max_height, to_beat, is_close),
+    layout => score_of(drawings, layout, max_overhang, max_height, to_beat, is_close),
   )
   winner = scores.find_min_by(score => score) else panic("there's always the layout as drawn")
-  best = Template(drawings, candidates[winner], limit, max_height)
+  best = Template(drawings, candidates[winner], max_overhang, max_height)
   if carve(best).missing_count() < to_beat { best } else { as_drawn }
 }
 
@@ -81,15 +81,15 @@ pub fn best_template(
 fn score_of(
   drawings: Drawings,
   layout: Layout,
-  limit: Limit?,
-  max_height: Height?,
+  max_overhang: MaxOverhang?,
+  max_height: MaxHeight?,
   to_beat: Int,
   is_close: Bool,
 ) -> Int {
   claim min(result, to_beat)
-    == min(fewest_missing(Template(drawings, layout, limit, max_height)), to_beat)
+    == min(fewest_missing(Template(drawings, layout, max_overhang, max_height)), to_beat)
 
-  template = Template(drawings, layout, limit, max_height)
+  template = Template(drawings, layout, max_overhang, max_height)
 
   // A square in conflict is sure to be missing.
   if is_close and has_conflicts(template, at_least: to_beat) { return to_beat }

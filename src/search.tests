@@ -1,5 +1,5 @@
 import sim
-import ./model { Sketch, SmallHeight, SmallLimit, Stencil }
+import ./model { Sketch, SmallHeight, SmallOverhang, Stencil }
 import ./samples { Nudge, drawings_of, stencils_of, texts_of, three, towers, two }
 
 test "drawings that already fit are left as they are" {
@@ -18,8 +18,8 @@ test "a drawing is sunk to stand a floating part on the ground" {
 
 test "a drawing is sunk if its foot is a smaller loss than its overhangs" {
   drawings = two("#####/#####/..#..", "#/#/#")
-  expect best_template(drawings, 4, true, limit: 1).layout == Layout { front_sink: 1 }
-  expect best_template(drawings, 4, true, limit: 2).layout == Layout {}
+  expect best_template(drawings, 4, true, max_overhang: 1).layout == Layout { front_sink: 1 }
+  expect best_template(drawings, 4, true, max_overhang: 2).layout == Layout {}
 }
 
 test "a drawing is sunk to bring a wide crown under the height, if that's within reach" {
@@ -64,7 +64,7 @@ test "the quick count of missing squares is the same as carving's" (
   side: Sketch,
   top: Sketch?,
   nudge: Nudge,
-  most: SmallLimit,
+  most: SmallOverhang,
   layers: SmallHeight,
 ) {
   texts = texts_of(front, side, top) else return
@@ -82,12 +82,17 @@ test "the quick count is the same as carving's in a hedge of more than 64 layers
 
 test "a way may come down from one word of layers to the next, a step at a time" {
   hook = two("###/" + "#.#/".repeat(138) + "#..", "#/".repeat(140))
-  limit = each(0..=141)
-  expect quick_missing_count(Template(hook, limit: limit)) == max(140 - limit, 0)
+  max_overhang = each(0..=141)
+  expect quick_missing_count(Template(hook, max_overhang: max_overhang))
+    == max(140 - max_overhang, 0)
 }
 
-fn model_missing_count(stencils: [Stencil], limit: Limit?, max_height: Height?) -> Int {
-  places = model.carved(stencils, limit, max_height)
+fn model_missing_count(
+  stencils: [Stencil],
+  max_overhang: MaxOverhang?,
+  max_height: MaxHeight?,
+) -> Int {
+  places = model.carved(stencils, max_overhang, max_height)
   var count = 0
   for view, stencil in stencils { count += model.missing(places, view, stencil).size }
   count
@@ -97,17 +102,17 @@ test "no layout within reach does better in the model" (
   front: Sketch,
   side: Sketch,
   top: Sketch?,
-  most: SmallLimit,
+  most: SmallOverhang,
   layers: SmallHeight,
 ) {
-  limit: Limit? = each(none, most)
-  max_height: Height? = each(none, layers)
+  max_overhang: MaxOverhang? = each(none, most)
+  max_height: MaxHeight? = each(none, layers)
   texts = texts_of(front, side, top) else return
   drawings = drawings_of(texts)
-  best = best_template(drawings, 1, true, limit, max_height)
-  found = model_missing_count(stencils_of(best, texts), limit, max_height)
+  best = best_template(drawings, 1, true, max_overhang, max_height)
+  found = model_missing_count(stencils_of(best, texts), max_overhang, max_height)
   as_drawn = stencils_of(Template(drawings), texts)
-  var fewest = model_missing_count(as_drawn, limit, max_height)
+  var fewest = model_missing_count(as_drawn, max_overhang, max_height)
 
   // The four low bits are the sinks and the mirrorings, and the rest is the top's shift.
   for choice in 0..if top is none { 16 } else { 16 * 9 } {
@@ -122,7 +127,7 @@ test "no layout within reach does better in the model" (
       stencils[2].up += choice / 48 - 1
     }
 
-    fewest = min(fewest, model_missing_count(stencils, limit, max_height))
+    fewest = min(fewest, model_missing_count(stencils, max_overhang, max_height))
   }
 
   expect found == fewest
@@ -140,9 +145,12 @@ fn tree(view: Int, has_gap: Bool) -> Text {
 }
 
 // Scoring a layout allocates for all that it reaches, so the bytes stand for the work.
-fn bytes_per_square(gap_in: Int?, limit: Limit?, max_height: Height?) -> Int {
+fn bytes_per_square(gap_in: Int?, max_overhang: MaxOverhang?, max_height: MaxHeight?) -> Int {
   drawings = drawings_of(List.filled_by(3, view => tree(view, gap_in == view)))
-  bytes = sim.bytes_allocated(() => { _ = best_template(drawings, 2, true, limit, max_height) })
+  bytes = sim.bytes_allocated(() => {
+    _ = best_template(drawings, 2, true, max_overhang, max_height)
+  })
+
   bytes / layouts(drawings, 2, true).size / (3 * tree_size * tree_size)
 }
 

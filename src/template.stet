@@ -1,6 +1,6 @@
 // A template holds the silhouettes up against the block, and so says which cubes may stay.
 import ./cubes { Block, Cube, Spot, View }
-import ./overhang { Limit }
+import ./overhang { MaxOverhang }
 import ./silhouette { Silhouette, Square }
 
 pub data Drawings { front: Silhouette, side: Silhouette, top: Silhouette? }
@@ -72,10 +72,10 @@ pub data Layout {
 }
 
 // The most layers that the hedge may have. Where it's optional, none means any number.
-pub type Height = Int where it >= 1
+pub type MaxHeight = Int where it >= 1
 
 // The first layer has a z of 0.
-pub spec fn is_too_high(cube: Cube, max_height: Height?) -> Bool {
+pub spec fn is_too_high(cube: Cube, max_height: MaxHeight?) -> Bool {
   max_height is some(layers) and cube.z >= layers
 }
 
@@ -83,8 +83,8 @@ pub type Template {
   pub readonly layout: Layout,
   pub readonly block: Block,
   pub readonly placements: List<Placement>,
-  pub readonly limit: Limit?,
-  pub readonly max_height: Height?,
+  pub readonly max_overhang: MaxOverhang?,
+  pub readonly max_height: MaxHeight?,
 }
   // The silhouettes are where the layout says.
   claim follows(@placements, @layout)
@@ -138,10 +138,12 @@ pub spec fn is_template_for(template: Template, drawings: Drawings) -> Bool {
 pub fn Template.new(
   drawings: Drawings,
   layout: Layout = Layout {},
-  limit: Limit? = none,
-  max_height: Height? = none,
+  max_overhang: MaxOverhang? = none,
+  max_height: MaxHeight? = none,
 ) -> Template {
-  claim is_template_for(result, drawings) and result.layout == layout and result.limit == limit
+  claim is_template_for(result, drawings)
+    and result.layout == layout
+    and result.max_overhang == max_overhang
   claim result.max_height == max_height
 
   Drawings { front, side, top } = drawings
@@ -162,7 +164,7 @@ pub fn Template.new(
     placements.push(Placement { view: :top, silhouette, corner, is_mirrored: false })
   }
 
-  Template { layout, block, placements, limit, max_height }
+  Template { layout, block, placements, max_overhang, max_height }
 }
 
 fn unclipped_block(front: Silhouette, side: Silhouette, layout: Layout) -> Block {
@@ -173,7 +175,7 @@ fn unclipped_block(front: Silhouette, side: Silhouette, layout: Layout) -> Block
   }
 }
 
-pub fn Template.without_limit(self) -> Template { Template { ..self, limit: none } }
+pub fn Template.with_any_overhang(self) -> Template { Template { ..self, max_overhang: none } }
 
 pub fn Template.unclipped(self) -> Template {
   claim every cube: Cube { fits(result, cube) == suits_every_view(self, cube) }
@@ -199,13 +201,13 @@ pub spec fn fits(template: Template, cube: Cube) -> Bool {
 pub proof fn tall_height_clips_nothing(
   drawings: Drawings,
   layout: Layout,
-  limit: Limit?,
-  layers: Height,
+  max_overhang: MaxOverhang?,
+  layers: MaxHeight,
 ) {
   require layers >= drawings.front.height() and layers >= drawings.side.height()
 
-  spec capped = Template(drawings, layout, limit, layers)
-  spec plain = Template(drawings, layout, limit)
+  spec capped = Template(drawings, layout, max_overhang, layers)
+  spec plain = Template(drawings, layout, max_overhang)
   claim capped.block == plain.block
   claim every cube: Cube { fits(capped, cube) == fits(plain, cube) }
 }

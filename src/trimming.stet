@@ -48,20 +48,21 @@ pub spec fn keeps_thickness(
   }
 }
 
-// Cuts spare cubes until each one that's left holds the hedge together, or within its limit.
+// Cuts spare cubes until each one that's left holds the hedge together, or within its overhang
+// limit.
 pub fn trim(edit hedge: Hedge, template: Template, thickness: Thickness) {
   claim is_trim_of(old hedge, hedge, template) and splits_no_piece(old hedge, hedge)
   claim keeps_thickness(old hedge, hedge, template, thickness)
-  claim hedge.limit() == (old hedge).limit()
+  claim hedge.max_overhang() == (old hedge).max_overhang()
 
   // Cutting at random leaves a bush that gives nothing away between reveals, where cutting from the
   // outside in would leave crossed cut-outs. The seed is fixed, so that a run can be repeated.
   var order = hedge.cubes(), rng = random.new(1)
   rng.shuffle(edit order)
 
-  // Under a limit, a cut has to recount all that the cube held up. That's little if the layers
-  // above it are already thin, so they go first, each in its random order.
-  if hedge.limit() is not none { order.sort_by_int(cube => -cube.z) }
+  // Under an overhang limit, a cut has to recount all that the cube held up. That's little if the
+  // layers above it are already thin, so they go first, each in its random order.
+  if hedge.max_overhang() is not none { order.sort_by_int(cube => -cube.z) }
 
   // Quick cuts do nearly all of the work, which leaves a small hedge for the thorough ones.
   sweep(edit hedge, order, template, thickness, is_thorough: false)
@@ -69,8 +70,8 @@ pub fn trim(edit hedge: Hedge, template: Template, thickness: Thickness) {
     size = hedge.size()
     sweep(edit hedge, order, template, thickness, is_thorough: true)
 
-    // Under a limit, a cube may have stayed for the sake of a distant one that has since gone.
-    if hedge.limit() is none or hedge.size() == size { return }
+    // Under an overhang limit, a cube may have stayed to hold up a distant one that has since gone.
+    if hedge.max_overhang() is none or hedge.size() == size { return }
   }
 }
 
@@ -84,7 +85,7 @@ fn sweep(
 ) {
   claim is_trim_of(old hedge, hedge, template) and splits_no_piece(old hedge, hedge)
   claim keeps_thickness(old hedge, hedge, template, thickness)
-  claim hedge.limit() == (old hedge).limit()
+  claim hedge.max_overhang() == (old hedge).max_overhang()
 
   var untried = Set.of(hedge.cubes())
   while not untried.is_empty() {
@@ -107,7 +108,7 @@ fn cut_if_spare(
 ) {
   claim is_trim_of(old hedge, hedge, template) and splits_no_piece(old hedge, hedge)
   claim keeps_thickness(old hedge, hedge, template, thickness)
-  claim hedge.limit() == (old hedge).limit()
+  claim hedge.max_overhang() == (old hedge).max_overhang()
 
   if not hedge.has(cube) { return }
   is_spare = template.placements.all(

@@ -1,17 +1,22 @@
 import sim
-import ./model { Sketch, SmallHeight, SmallLimit }
-import ./overhang { Limit }
+import ./model { Sketch, SmallHeight, SmallOverhang }
+import ./overhang { MaxOverhang }
 import ./samples { drawings_of, places_of, texts_of }
 import ./sculpture { carve }
-import ./template { Height }
+import ./template { MaxHeight }
 
-fn check_trimming(texts: [Text], thickness: Thickness, limit: Limit?, max_height: Height?) {
-  template = Template(drawings_of(texts), limit: limit, max_height: max_height)
+fn check_trimming(
+  texts: [Text],
+  thickness: Thickness,
+  max_overhang: MaxOverhang?,
+  max_height: MaxHeight?,
+) {
+  template = Template(drawings_of(texts), max_overhang: max_overhang, max_height: max_height)
   var hedge = carve(template).hedge
   before = places_of(hedge)
   trim(edit hedge, template, thickness)
   after = places_of(hedge)
-  expect before.has_all(after) and model.standing(after, limit) == after
+  expect before.has_all(after) and model.standing(after, max_overhang) == after
 
   // Each square is as thick as was asked for, or as it was.
   for place in before {
@@ -32,7 +37,7 @@ fn check_trimming(texts: [Text], thickness: Thickness, limit: Limit?, max_height
     is_spare = every view in 0..texts.size { model.count_in_line(after, view, place) > thickness }
     if is_spare {
       rest = after.filter(other => other != place)
-      expect model.standing(rest, limit) != rest or model.piece_count(rest) > pieces
+      expect model.standing(rest, max_overhang) != rest or model.piece_count(rest) > pieces
     }
   }
 }
@@ -42,14 +47,14 @@ test "trimming takes all the surplus and nothing else" (
   side: Sketch,
   top: Sketch?,
   is_thick: Bool,
-  limit: SmallLimit,
+  max_overhang: SmallOverhang,
   layers: SmallHeight,
 ) {
   texts = texts_of(front, side, top) else return
   thickness = if is_thick { 2 } else { 1 }
-  max_height: Height? = each(none, layers)
+  max_height: MaxHeight? = each(none, layers)
   check_trimming(texts, thickness, none, max_height)
-  check_trimming(texts, thickness, limit, max_height)
+  check_trimming(texts, thickness, max_overhang, max_height)
 }
 
 test "trimming takes just the surplus from a larger hedge that's full of holes and loops" {
@@ -87,10 +92,17 @@ fn Pattern.drawing(self, size: Int, edit rng: random.Rng) -> Text {
 
 // A search of the hedge allocates for each cube that it visits. So the bytes stand for the work,
 // and unlike the time, they don't depend on the machine's speed.
-fn bytes_per_cube(pattern: Pattern, views: Int, thickness: Thickness, limit: Limit?) -> Int {
+fn bytes_per_cube(
+  pattern: Pattern,
+  views: Int,
+  thickness: Thickness,
+  max_overhang: MaxOverhang?,
+) -> Int {
   var rng = random.new(1)
-  template =
-    Template(drawings_of(List.filled_by(views, _ => pattern.drawing(32, edit rng))), limit: limit)
+  template = Template(
+    drawings_of(List.filled_by(views, _ => pattern.drawing(32, edit rng))),
+    max_overhang: max_overhang,
+  )
   var hedge = carve(template).hedge
   cubes = hedge.size()
   sim.bytes_allocated(() => trim(edit hedge, template, thickness)) / cubes

@@ -1,6 +1,6 @@
 // How far `--overhang` and `--height` let the hedge grow.
 import server/scenarios { run_command }
-import ../model { Sketch, SmallLimit }
+import ../model { Sketch, SmallOverhang }
 import ../samples { texts_of }
 import ./helpers { check_printed, saved_in, tiny_film, with_drawings, write_drawings }
 
@@ -166,13 +166,13 @@ test "a height that's as tall as the front and the side changes no report, plan 
   front: Sketch,
   side: Sketch,
   top: Sketch?,
-  limit: SmallLimit?,
+  max_overhang: SmallOverhang?,
 ) with scenarios {
   texts = texts_of(front, side, top) else return
   tallest = max(samples.drawn(texts[0]).height(), samples.drawn(texts[1]).height())
   with_drawings(() => {
     var command = "{write_drawings(texts)} --plan {tiny_film}"
-    if limit is some(most) { command += " --overhang {most}" }
+    if max_overhang is some(most) { command += " --overhang {most}" }
     plain = run_command("{command} --out plain")
     expect plain.exit_code == 0
     for layers in [tallest, Int.max_value()] {
