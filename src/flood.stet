@@ -133,7 +133,7 @@ fn flood(template: Template) -> Solid {
 
   proof round_is_complete(template, open, 0)
   var overhang = 0
-  while not tips.is_empty() and template.max_overhang != overhang {
+  while not tips.is_empty() and template.bounds.max_overhang != overhang {
     // Each round reaches the cubes of the next overhang, so the flood can stop at the limit.
     invariant is_flooded_to(template, open, tips, overhang)
 

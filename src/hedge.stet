@@ -1,8 +1,9 @@
 // A set of cubes in which none floats. No other module can make or change one.
 part proofs/pieces
 
+import ./bounds { MaxOverhang }
 import ./cubes { Cube, touches }
-import ./overhang { MaxOverhang, Overhangs }
+import ./overhang { Overhangs }
 import ./ways { Way, are_joined, overhangs_at_most }
 
 // Each piece has one root, which stands on the ground and has a rank of 0. Every other cube touches

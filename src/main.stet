@@ -2,15 +2,15 @@
 import cli
 import io
 import system
+import ./bounds { Bounds, MaxHeight, MaxOverhang }
 import ./hedge { keeps_within, splits_no_piece }
 import ./output
-import ./overhang { MaxOverhang }
 import ./render
 import ./report
 import ./sculpture { Sculpture }
 import ./search
 import ./silhouette { Silhouette, is_drawn_in }
-import ./template { Drawings, MaxHeight, Layout, Template, is_template_for }
+import ./template { Drawings, Layout, Template, is_template_for }
 import ./trimming
 import ./turntable { FrameCount }
 
@@ -101,11 +101,11 @@ fn run(options: Options) {
   }
 
   claim before report.describe(finished, _) {
-    last search.best_template(_, reach, may_mirror, _, _) returned best
+    last search.best_template(_, reach, may_mirror, _) returned best
       and (reach == options.shift and may_mirror != options.no_mirror)
       and identical(finished.template, best)
-      and finished.template.max_overhang == options.overhang
-      and finished.template.max_height == options.height
+      and finished.template.bounds.max_overhang == options.overhang
+      and finished.template.bounds.max_height == options.height
       and search.is_allowed(finished.template.layout, options.shift, not options.no_mirror)
   }
 
@@ -132,13 +132,12 @@ fn run(options: Options) {
   }
 
   // No more squares are missing from it than if the drawings had been carved as given, under the
-  // same limit and height.
+  // same bounds.
   claim before report.describe(finished, _) {
-    last search.best_template(drawings, _, _, _, _) returned _
+    last search.best_template(drawings: drawings) returned _
       and is_template_for(finished.template, drawings)
       and finished.missing_count()
-        <= sculpture.carve(Template(drawings, Layout {}, options.overhang, options.height))
-          .missing_count()
+        <= sculpture.carve(Template(drawings, Layout {}, finished.template.bounds)).missing_count()
   }
 
   claim before report.describe(_, with_planting_plan) {
@@ -174,13 +173,8 @@ fn run(options: Options) {
     top: if options.top is some(file) { read_silhouette(file) } else { none },
   }
 
-  chosen = search.best_template(
-    drawings,
-    options.shift,
-    not options.no_mirror,
-    options.overhang,
-    options.height,
-  )
+  bounds = Bounds { max_overhang: options.overhang, max_height: options.height }
+  chosen = search.best_template(drawings, options.shift, not options.no_mirror, bounds)
   var finished = sculpture.carve(chosen)
   finished.trim(options.thickness)
   summary = report.describe(finished, options.planting_plan)

@@ -140,8 +140,11 @@ fn clipped(places: Set<Place>, max_height: Int?) -> Set<Place> {
   places.filter(place => max_height is not some(layers) or place.2 + 1 <= layers)
 }
 
-pub fn carved(stencils: [Stencil], max_overhang: Int?, max_height: Int?) -> Set<Place> {
-  standing(clipped(fitting(stencils), max_height), max_overhang)
+// The values of `--overhang` and `--height`, where they're given.
+pub data Limits { overhang: Int? = none, height: Int? = none }
+
+pub fn carved(stencils: [Stencil], limits: Limits) -> Set<Place> {
+  standing(clipped(fitting(stencils), limits.height), limits.overhang)
 }
 
 // Returns the (row, column) of each mark that no cube is seen in.
@@ -151,15 +154,10 @@ pub fn missing(places: Set<Place>, view: Int, stencil: Stencil) -> List<(Int, In
 }
 
 // Returns what the report should say of one view after its moves, and how many squares it lacks.
-pub fn findings(
-  stencils: [Stencil],
-  view: Int,
-  max_overhang: Int?,
-  max_height: Int?,
-) -> (List<Text>, Int) {
+pub fn findings(stencils: [Stencil], view: Int, limits: Limits) -> (List<Text>, Int) {
   stencil = stencils[view]
   drawn = marks(stencil.drawing)
-  lost = missing(carved(stencils, max_overhang, max_height), view, stencil)
+  lost = missing(carved(stencils, limits), view, stencil)
   if lost.is_empty() { return ([], 0) }
 
   var lines = List<Text>()
@@ -175,8 +173,8 @@ pub fn findings(
   }
 
   blocked = missing(fitting(stencils), view, stencil)
-  too_high = missing(clipped(fitting(stencils), max_height), view, stencil)
-  floating = missing(carved(stencils, none, max_height), view, stencil)
+  too_high = missing(clipped(fitting(stencils), limits.height), view, stencil)
+  floating = missing(carved(stencils, Limits { height: limits.height }), view, stencil)
   for mark in lost {
     why = if view < 2 and stencil.position(mark).1 < 0 {
       "it's below the ground"

@@ -2,11 +2,9 @@
 // counts 0 and any other step counts 1.
 part proofs/counts
 
+import ./bounds { MaxOverhang }
 import ./cubes { Cube, touches }
 import ./ways { overhangs_at_most, step_overhang }
-
-// The most overhang that's allowed. Where it's optional, none means that there's no limit.
-pub type MaxOverhang = Int where it >= 0
 
 pub spec fn permits(max_overhang: MaxOverhang?, overhang: Int) -> Bool {
   max_overhang is not some(most) or overhang <= most

@@ -1,12 +1,11 @@
 // The report that tells the designer which squares the hedge doesn't show, and why.
+import ./bounds { is_too_high }
 import ./cubes { Cube, Spot, View }
 import ./hedge { Hedge }
 import ./planting_plan
 import ./sculpture { Sculpture, carve, could_reach_ground, could_supply, missing_squares }
 import ./silhouette { Silhouette, Square }
-import ./template {
-  Placement, Template, fits, is_moved_by, is_too_high, lines_up, suits_every_view,
-}
+import ./template { Placement, Template, fits, is_moved_by, lines_up, suits_every_view }
 
 // Every report begins with this, which is how a later run tells it from the designer's own file.
 pub const opening = "The hedge has "
@@ -157,12 +156,12 @@ spec fn could_supply_at_any_overhang(
 // Returns what would stand at the same height with no limit on overhangs, or none if there's no
 // limit to lift.
 fn hedge_at_any_overhang(template: Template) -> Hedge? {
-  claim (result is none) == (template.max_overhang is none)
+  claim (result is none) == (template.bounds.max_overhang is none)
   claim if result is some(full) {
     every cube: Cube { full.has(cube) == could_reach_ground(template, cube) }
   }
 
-  if template.max_overhang is none { return none }
+  if template.bounds.max_overhang is none { return none }
   carve(template.with_any_overhang()).hedge
 }
 
@@ -186,7 +185,7 @@ fn reason(
     })
       and every cube: Cube {
         if lines_up(placement, cube, square) and suits_every_view(template, cube) {
-          is_too_high(cube, template.max_height)
+          is_too_high(cube, template.bounds)
         }
       })
 

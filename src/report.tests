@@ -1,3 +1,4 @@
+import ./bounds { Bounds }
 import ./samples { three, two }
 import ./sculpture { carve }
 import ./template { Layout }
@@ -33,14 +34,18 @@ test "if nothing can stand, every square is missing" {
 }
 
 test "a cube that hung from above the height floats, with or without an overhang limit" {
-  hook = Template(two("###/#.#/#..", "#/#/#"), max_overhang: each(none, 0, 9), max_height: 2)
+  hook = Template(two("###/#.#/#..", "#/#/#"), bounds: Bounds {
+    max_overhang: each(none, 0, 9),
+    max_height: 2,
+  })
+
   expect describe(carve(hook)).contains("row 2, column 3: its cubes would float")
 }
 
 test "a cube overhangs too far if its only short way went above the height" {
   arch = two("###..../#.#####/#.....#", "#/#/#")
-  expect carve(Template(arch, max_overhang: 3)).missing_count() == 0
-  expect describe(carve(Template(arch, max_overhang: 3, max_height: 2)))
+  expect carve(Template(arch, bounds: Bounds { max_overhang: 3 })).missing_count() == 0
+  expect describe(carve(Template(arch, bounds: Bounds { max_overhang: 3, max_height: 2 })))
     .contains("row 2, column 3: its cubes would overhang too far")
 }
 
@@ -50,7 +55,8 @@ test "a square of the top is only too high if all of its cubes are" {
     ("##/#./##/#./#.", "overhang too far"),
     ("##/../.#/../#.", "float"),
   )
-  template = Template(three(front, "#/#/#/#/#", "##"), max_overhang: 0, max_height: 3)
+  template =
+    Template(three(front, "#/#/#/#/#", "##"), bounds: Bounds { max_overhang: 0, max_height: 3 })
   expect describe(carve(template)).ends_with("    #?\n  row 1, column 2: its cubes would {why}\n")
 }
 

@@ -1,8 +1,9 @@
 // Short ways for tests to write drawings and cubes.
 import random
+import ./bounds { Bounds }
 import ./cubes { Cube, Spot }
 import ./hedge { Hedge }
-import ./model { Place, Sketch, Stencil }
+import ./model { Limits, Place, Sketch, Stencil }
 import ./silhouette { Silhouette }
 import ./template { Drawings, Layout, Template }
 
@@ -73,7 +74,7 @@ pub fn Nudge.layout(self) -> Layout {
   }
 }
 
-// These two put the program's values in the model's terms.
+// These three put the program's values in the model's terms.
 pub fn stencils_of(template: Template, texts: [Text]) -> List<Stencil> {
   template.placements.map(placement => Stencil {
     drawing: texts[Int(placement.view)],
@@ -81,6 +82,10 @@ pub fn stencils_of(template: Template, texts: [Text]) -> List<Stencil> {
     up: placement.corner.up,
     is_mirrored: placement.is_mirrored,
   })
+}
+
+pub fn limits_of(bounds: Bounds) -> Limits {
+  Limits { overhang: bounds.max_overhang, height: bounds.max_height }
 }
 
 pub fn places_of(hedge: Hedge) -> Set<Place> {

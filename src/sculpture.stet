@@ -15,8 +15,10 @@ pub type Sculpture { pub readonly template: Template, pub readonly hedge: Hedge 
   }
 
   // No cube overhangs by more than the limit.
-  claim @hedge.max_overhang() == @template.max_overhang
-  claim if @template.max_overhang is some(max_overhang) { keeps_within(@hedge, max_overhang) }
+  claim @hedge.max_overhang() == @template.bounds.max_overhang
+  claim if @template.bounds.max_overhang is some(max_overhang) {
+    keeps_within(@hedge, max_overhang)
+  }
 
   // A square is missing just if no cube could supply it. This holds after trimming too.
   claim every placement in @template.placements {
@@ -33,7 +35,7 @@ pub spec fn could_supply(template: Template, placement: Placement, square: Squar
 
 // Whether the cube has a way to the ground through cubes that fit, within the overhang limit.
 pub spec fn could_stand(template: Template, cube: Cube) -> Bool {
-  max_overhang = template.max_overhang else return could_reach_ground(template, cube)
+  max_overhang = template.bounds.max_overhang else return could_reach_ground(template, cube)
   overhangs_at_most(fitting(template), cube, max_overhang)
 }
 
@@ -58,21 +60,21 @@ pub fn carve(take template: Template) -> Sculpture {
 
   // Nothing is cut away unless it doesn't fit, or would float or overhang too far.
   claim every cube: Cube { result.hedge.has(cube) == could_stand(old template, cube) }
-  claim if (old template).max_overhang is none {
+  claim if (old template).bounds.max_overhang is none {
     every cube: Cube {
       if fits(old template, cube) and can_hold(result.hedge, cube) { result.hedge.has(cube) }
     }
   }
 
   room = template.allowed_cubes()
-  grown = if template.max_overhang is some(max_overhang) {
+  grown = if template.bounds.max_overhang is some(max_overhang) {
     Hedge.grow_within(room, max_overhang)
   } else {
     Hedge.grow(room)
   }
 
   prove every cube: Cube { grown.has(cube) == could_stand(template, cube) } by {
-    if template.max_overhang is some(max_overhang) {
+    if template.bounds.max_overhang is some(max_overhang) {
       if grown.has(cube) {
         ways.borne_among_more(room.keys(), fitting(template), cube, max_overhang, max_overhang)
       }

@@ -1,5 +1,6 @@
+import ./bounds { Bounds }
 import ./model { Sketch, SmallHeight, SmallOverhang }
-import ./samples { Nudge, drawings_of, places_of, stencils_of, texts_of, two }
+import ./samples { Nudge, drawings_of, limits_of, places_of, stencils_of, texts_of, two }
 
 test "the cubes and the missing squares match the model" (
   front: Sketch,
@@ -9,12 +10,11 @@ test "the cubes and the missing squares match the model" (
   most: SmallOverhang,
   layers: SmallHeight,
 ) {
-  max_overhang: SmallOverhang? = each(none, most)
-  max_height: SmallHeight? = each(none, layers)
+  bounds = Bounds { max_overhang: each(none, most), max_height: each(none, layers) }
   texts = texts_of(front, side, top) else return
-  sculpture = carve(Template(drawings_of(texts), nudge.layout(), max_overhang, max_height))
+  sculpture = carve(Template(drawings_of(texts), nudge.layout(), bounds))
   stencils = stencils_of(sculpture.template, texts)
-  expected = model.carved(stencils, max_overhang, max_height)
+  expected = model.carved(stencils, limits_of(bounds))
   expect places_of(sculpture.hedge) == expected
   for view, placement in sculpture.template.placements {
     missing = missing_squares(sculpture.hedge, placement)

@@ -1,10 +1,10 @@
 // Tries shifts and mirrorings, to find the layout that leaves the fewest squares missing.
 import parallel
+import ./bounds { Bounds }
 import ./cubes { Spot }
 import ./flood { quick_missing_count }
-import ./overhang { MaxOverhang }
 import ./sculpture { carve, could_supply, fewest_missing, fewest_missing_from }
-import ./template { Drawings, MaxHeight, Layout, Template, is_template_for }
+import ./template { Drawings, Layout, Template, is_template_for }
 
 // The farthest that a silhouette may be shifted. The number of layouts grows with its fourth power.
 pub type Reach = Int where 0 <= it <= 16
@@ -45,20 +45,19 @@ pub fn best_template(
   drawings: Drawings,
   reach: Reach,
   may_mirror: Bool,
-  max_overhang: MaxOverhang? = none,
-  max_height: MaxHeight? = none,
+  bounds: Bounds = Bounds {},
 ) -> Template {
   claim is_template_for(result, drawings) and is_allowed(result.layout, reach, may_mirror)
-  claim result.max_overhang == max_overhang and result.max_height == max_height
+  claim result.bounds == bounds
   claim carve(result).missing_count()
-    <= carve(Template(drawings, Layout {}, max_overhang, max_height)).missing_count()
+    <= carve(Template(drawings, Layout {}, bounds)).missing_count()
   claim every layout: Layout {
     if is_allowed(layout, reach, may_mirror) and is_worth_trying(layout, drawings) {
-      not is_better(Template(drawings, layout, max_overhang, max_height), result)
+      not is_better(Template(drawings, layout, bounds), result)
     }
   }
 
-  as_drawn = Template(drawings, Layout {}, max_overhang, max_height)
+  as_drawn = Template(drawings, Layout {}, bounds)
   to_beat = carve(as_drawn).missing_count()
   if to_beat == 0 { return as_drawn }
 
@@ -70,26 +69,16 @@ pub fn best_template(
   candidates = layouts(drawings, reach, may_mirror)
   scores = parallel.map(
     candidates,
-    layout => score_of(drawings, layout, max_overhang, max_height, to_beat, is_close),
+    layout => score_of(Template(drawings, layout, bounds), to_beat, is_close),
   )
   winner = scores.find_min_by(score => score) else panic("there's always the layout as drawn")
-  best = Template(drawings, candidates[winner], max_overhang, max_height)
+  best = Template(drawings, candidates[winner], bounds)
   if carve(best).missing_count() < to_beat { best } else { as_drawn }
 }
 
 // Returns the number of missing squares, or else `to_beat` if it's sure to be no fewer.
-fn score_of(
-  drawings: Drawings,
-  layout: Layout,
-  max_overhang: MaxOverhang?,
-  max_height: MaxHeight?,
-  to_beat: Int,
-  is_close: Bool,
-) -> Int {
-  claim min(result, to_beat)
-    == min(fewest_missing(Template(drawings, layout, max_overhang, max_height)), to_beat)
-
-  template = Template(drawings, layout, max_overhang, max_height)
+fn score_of(template: Template, to_beat: Int, is_close: Bool) -> Int {
+  claim min(result, to_beat) == min(fewest_missing(template), to_beat)
 
   // A square in conflict is sure to be missing.
   if is_close and has_conflicts(template, at_least: to_beat) { return to_beat }

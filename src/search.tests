@@ -1,6 +1,6 @@
 import sim
 import ./model { Sketch, SmallHeight, SmallOverhang, Stencil }
-import ./samples { Nudge, drawings_of, stencils_of, texts_of, three, towers, two }
+import ./samples { Nudge, drawings_of, limits_of, stencils_of, texts_of, three, towers, two }
 
 test "drawings that already fit are left as they are" {
   expect best_template(three("#./##", "#./##", "##/##"), 4, true).layout == Layout {}
@@ -18,15 +18,17 @@ test "a drawing is sunk to stand a floating part on the ground" {
 
 test "a drawing is sunk if its foot is a smaller loss than its overhangs" {
   drawings = two("#####/#####/..#..", "#/#/#")
-  expect best_template(drawings, 4, true, max_overhang: 1).layout == Layout { front_sink: 1 }
-  expect best_template(drawings, 4, true, max_overhang: 2).layout == Layout {}
+  expect best_template(drawings, 4, true, Bounds { max_overhang: 1 }).layout
+    == Layout { front_sink: 1 }
+  expect best_template(drawings, 4, true, Bounds { max_overhang: 2 }).layout == Layout {}
 }
 
 test "a drawing is sunk to bring a wide crown under the height, if that's within reach" {
   drawings = two("#####/..#../..#../..#..", "#/#/#/#")
-  expect best_template(drawings, 4, true, max_height: 4).layout == Layout {}
-  expect best_template(drawings, 4, true, max_height: 2).layout == Layout { front_sink: 2 }
-  expect best_template(drawings, 1, true, max_height: 2).layout == Layout {}
+  expect best_template(drawings, 4, true, Bounds { max_height: 4 }).layout == Layout {}
+  expect best_template(drawings, 4, true, Bounds { max_height: 2 }).layout
+    == Layout { front_sink: 2 }
+  expect best_template(drawings, 1, true, Bounds { max_height: 2 }).layout == Layout {}
 }
 
 test "a drawing is mirrored if that helps, unless that's forbidden" {
@@ -68,7 +70,8 @@ test "the quick count of missing squares is the same as carving's" (
   layers: SmallHeight,
 ) {
   texts = texts_of(front, side, top) else return
-  template = Template(drawings_of(texts), nudge.layout(), each(none, most), each(none, layers))
+  bounds = Bounds { max_overhang: each(none, most), max_height: each(none, layers) }
+  template = Template(drawings_of(texts), nudge.layout(), bounds)
   expect quick_missing_count(template) == carve(template).missing_count()
 }
 
@@ -76,23 +79,19 @@ test "the quick count is the same as carving's in a hedge of more than 64 layers
   seed: u16,
   nudge: Nudge,
 ) {
-  template = Template(towers(seed), nudge.layout(), each(none, 0, 3, 20))
+  template = Template(towers(seed), nudge.layout(), Bounds { max_overhang: each(none, 0, 3, 20) })
   expect quick_missing_count(template) == carve(template).missing_count()
 }
 
 test "a way may come down from one word of layers to the next, a step at a time" {
   hook = two("###/" + "#.#/".repeat(138) + "#..", "#/".repeat(140))
   max_overhang = each(0..=141)
-  expect quick_missing_count(Template(hook, max_overhang: max_overhang))
+  expect quick_missing_count(Template(hook, bounds: Bounds { max_overhang }))
     == max(140 - max_overhang, 0)
 }
 
-fn model_missing_count(
-  stencils: [Stencil],
-  max_overhang: MaxOverhang?,
-  max_height: MaxHeight?,
-) -> Int {
-  places = model.carved(stencils, max_overhang, max_height)
+fn model_missing_count(stencils: [Stencil], bounds: Bounds) -> Int {
+  places = model.carved(stencils, limits_of(bounds))
   var count = 0
   for view, stencil in stencils { count += model.missing(places, view, stencil).size }
   count
@@ -105,14 +104,13 @@ test "no layout within reach does better in the model" (
   most: SmallOverhang,
   layers: SmallHeight,
 ) {
-  max_overhang: MaxOverhang? = each(none, most)
-  max_height: MaxHeight? = each(none, layers)
+  bounds = Bounds { max_overhang: each(none, most), max_height: each(none, layers) }
   texts = texts_of(front, side, top) else return
   drawings = drawings_of(texts)
-  best = best_template(drawings, 1, true, max_overhang, max_height)
-  found = model_missing_count(stencils_of(best, texts), max_overhang, max_height)
+  best = best_template(drawings, 1, true, bounds)
+  found = model_missing_count(stencils_of(best, texts), bounds)
   as_drawn = stencils_of(Template(drawings), texts)
-  var fewest = model_missing_count(as_drawn, max_overhang, max_height)
+  var fewest = model_missing_count(as_drawn, bounds)
 
   // The four low bits are the sinks and the mirrorings, and the rest is the top's shift.
   for choice in 0..if top is none { 16 } else { 16 * 9 } {
@@ -127,7 +125,7 @@ test "no layout within reach does better in the model" (
       stencils[2].up += choice / 48 - 1
     }
 
-    fewest = min(fewest, model_missing_count(stencils, max_overhang, max_height))
+    fewest = min(fewest, model_missing_count(stencils, bounds))
   }
 
   expect found == fewest
@@ -145,15 +143,14 @@ fn tree(view: Int, has_gap: Bool) -> Text {
 }
 
 // Scoring a layout allocates for all that it reaches, so the bytes stand for the work.
-fn bytes_per_square(gap_in: Int?, max_overhang: MaxOverhang?, max_height: MaxHeight?) -> Int {
+fn bytes_per_square(gap_in: Int?, bounds: Bounds) -> Int {
   drawings = drawings_of(List.filled_by(3, view => tree(view, gap_in == view)))
-  bytes = sim.bytes_allocated(() => {
-    _ = best_template(drawings, 2, true, max_overhang, max_height)
-  })
+  bytes = sim.bytes_allocated(() => { _ = best_template(drawings, 2, true, bounds) })
 
   bytes / layouts(drawings, 2, true).size / (3 * tree_size * tree_size)
 }
 
 test "the search does little work for each square of a layout, however squares are lost" {
-  expect bytes_per_square(each(none, 0, 1, 2), each(none, 4), each(none, 16)) < 120
+  bounds = Bounds { max_overhang: each(none, 4), max_height: each(none, 16) }
+  expect bytes_per_square(each(none, 0, 1, 2), bounds) < 120
 }

@@ -1,3 +1,4 @@
+import ./bounds { Bounds }
 import ./samples { Nudge, towers }
 
 // Also looks just outside the block.
@@ -18,7 +19,7 @@ test "a solid has the cubes that fit, and flattens to what each view shows" (
   seed: u16,
   nudge: Nudge,
 ) {
-  template = Template(towers(seed), nudge.layout(), max_height: each(none, 64))
+  template = Template(towers(seed), nudge.layout(), Bounds { max_height: each(none, 64) })
   solid = Solid.fitting(template)
   allowed = template.allowed_cubes()
   expect solid.cubes() == allowed

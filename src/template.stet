@@ -1,6 +1,6 @@
 // A template holds the silhouettes up against the block, and so says which cubes may stay.
+import ./bounds { Bounds, MaxHeight, is_too_high }
 import ./cubes { Block, Cube, Spot, View }
-import ./overhang { MaxOverhang }
 import ./silhouette { Silhouette, Square }
 
 pub data Drawings { front: Silhouette, side: Silhouette, top: Silhouette? }
@@ -71,20 +71,11 @@ pub data Layout {
   top_shift: Spot = Spot { across: 0, up: 0 },
 }
 
-// The most layers that the hedge may have. Where it's optional, none means any number.
-pub type MaxHeight = Int where it >= 1
-
-// The first layer has a z of 0.
-pub spec fn is_too_high(cube: Cube, max_height: MaxHeight?) -> Bool {
-  max_height is some(layers) and cube.z >= layers
-}
-
 pub type Template {
   pub readonly layout: Layout,
   pub readonly block: Block,
   pub readonly placements: List<Placement>,
-  pub readonly max_overhang: MaxOverhang?,
-  pub readonly max_height: MaxHeight?,
+  pub readonly bounds: Bounds,
 }
   // The silhouettes are where the layout says.
   claim follows(@placements, @layout)
@@ -92,7 +83,7 @@ pub type Template {
   // Above the ground, the block cuts off just what's too high.
   claim every cube: Cube {
     if cube.z >= 0 and is_inside(@placements[0], cube) and is_inside(@placements[1], cube) {
-      @block.has(cube) == not is_too_high(cube, @max_height)
+      @block.has(cube) == not is_too_high(cube, @bounds)
     }
   }
 
@@ -138,17 +129,14 @@ pub spec fn is_template_for(template: Template, drawings: Drawings) -> Bool {
 pub fn Template.new(
   drawings: Drawings,
   layout: Layout = Layout {},
-  max_overhang: MaxOverhang? = none,
-  max_height: MaxHeight? = none,
+  bounds: Bounds = Bounds {},
 ) -> Template {
-  claim is_template_for(result, drawings)
-    and result.layout == layout
-    and result.max_overhang == max_overhang
-  claim result.max_height == max_height
+  claim is_template_for(result, drawings) and result.layout == layout
+  claim result.bounds == bounds
 
   Drawings { front, side, top } = drawings
   var block = unclipped_block(front, side, layout)
-  if max_height is some(layers) { block.height = min(block.height, layers) }
+  if bounds.max_height is some(layers) { block.height = min(block.height, layers) }
 
   var placements: List<Placement> = [
     upright(:front, front, layout.front_sink, layout.is_front_mirrored),
@@ -164,7 +152,7 @@ pub fn Template.new(
     placements.push(Placement { view: :top, silhouette, corner, is_mirrored: false })
   }
 
-  Template { layout, block, placements, max_overhang, max_height }
+  Template { layout, block, placements, bounds }
 }
 
 fn unclipped_block(front: Silhouette, side: Silhouette, layout: Layout) -> Block {
@@ -175,13 +163,15 @@ fn unclipped_block(front: Silhouette, side: Silhouette, layout: Layout) -> Block
   }
 }
 
-pub fn Template.with_any_overhang(self) -> Template { Template { ..self, max_overhang: none } }
+pub fn Template.with_any_overhang(self) -> Template {
+  Template { ..self, bounds: Bounds { ..@bounds, max_overhang: none } }
+}
 
 pub fn Template.unclipped(self) -> Template {
   claim every cube: Cube { fits(result, cube) == suits_every_view(self, cube) }
 
   block = unclipped_block(@placements[0].silhouette, @placements[1].silhouette, @layout)
-  Template { ..self, block, max_height: none }
+  Template { ..self, block, bounds: Bounds { ..@bounds, max_height: none } }
 }
 
 fn upright(view: View, take silhouette: Silhouette, sink: Size, is_mirrored: Bool) -> Placement {
@@ -194,20 +184,20 @@ pub spec fn suits_every_view(template: Template, cube: Cube) -> Bool {
 }
 
 pub spec fn fits(template: Template, cube: Cube) -> Bool {
-  suits_every_view(template, cube) and not is_too_high(cube, template.max_height)
+  suits_every_view(template, cube) and not is_too_high(cube, template.bounds)
 }
 
 // In any layout, a height that's as tall as both the front and the side takes nothing away.
 pub proof fn tall_height_clips_nothing(
   drawings: Drawings,
   layout: Layout,
-  max_overhang: MaxOverhang?,
+  bounds: Bounds,
   layers: MaxHeight,
 ) {
   require layers >= drawings.front.height() and layers >= drawings.side.height()
 
-  spec capped = Template(drawings, layout, max_overhang, layers)
-  spec plain = Template(drawings, layout, max_overhang)
+  spec capped = Template(drawings, layout, Bounds { ..bounds, max_height: layers })
+  spec plain = Template(drawings, layout, Bounds { ..bounds, max_height: none })
   claim capped.block == plain.block
   claim every cube: Cube { fits(capped, cube) == fits(plain, cube) }
 }

@@ -29,7 +29,8 @@ test "a silhouette can be mirrored, sunk or shifted" {
 
 test "the height counts layers from the ground, however far a drawing has sunk" {
   drawings = two("#../.#./..#", "#/#/#")
-  expect Template(drawings, max_height: 2).allowed_cubes() == cubes_at([(2, 0, 0), (1, 0, 1)])
-  expect Template(drawings, Layout { front_sink: 1 }, max_height: 1).allowed_cubes()
+  expect Template(drawings, bounds: Bounds { max_height: 2 }).allowed_cubes()
+    == cubes_at([(2, 0, 0), (1, 0, 1)])
+  expect Template(drawings, Layout { front_sink: 1 }, Bounds { max_height: 1 }).allowed_cubes()
     == cubes_at([(1, 0, 0)])
 }

@@ -1,22 +1,16 @@
 import sim
+import ./bounds { Bounds, MaxOverhang }
 import ./model { Sketch, SmallHeight, SmallOverhang }
-import ./overhang { MaxOverhang }
 import ./samples { drawings_of, places_of, texts_of }
 import ./sculpture { carve }
-import ./template { MaxHeight }
 
-fn check_trimming(
-  texts: [Text],
-  thickness: Thickness,
-  max_overhang: MaxOverhang?,
-  max_height: MaxHeight?,
-) {
-  template = Template(drawings_of(texts), max_overhang: max_overhang, max_height: max_height)
+fn check_trimming(texts: [Text], thickness: Thickness, bounds: Bounds) {
+  template = Template(drawings_of(texts), bounds: bounds)
   var hedge = carve(template).hedge
   before = places_of(hedge)
   trim(edit hedge, template, thickness)
   after = places_of(hedge)
-  expect before.has_all(after) and model.standing(after, max_overhang) == after
+  expect before.has_all(after) and model.standing(after, bounds.max_overhang) == after
 
   // Each square is as thick as was asked for, or as it was.
   for place in before {
@@ -37,7 +31,7 @@ fn check_trimming(
     is_spare = every view in 0..texts.size { model.count_in_line(after, view, place) > thickness }
     if is_spare {
       rest = after.filter(other => other != place)
-      expect model.standing(rest, max_overhang) != rest or model.piece_count(rest) > pieces
+      expect model.standing(rest, bounds.max_overhang) != rest or model.piece_count(rest) > pieces
     }
   }
 }
@@ -52,9 +46,9 @@ test "trimming takes all the surplus and nothing else" (
 ) {
   texts = texts_of(front, side, top) else return
   thickness = if is_thick { 2 } else { 1 }
-  max_height: MaxHeight? = each(none, layers)
-  check_trimming(texts, thickness, none, max_height)
-  check_trimming(texts, thickness, max_overhang, max_height)
+  max_height: SmallHeight? = each(none, layers)
+  check_trimming(texts, thickness, Bounds { max_height })
+  check_trimming(texts, thickness, Bounds { max_overhang, max_height })
 }
 
 test "trimming takes just the surplus from a larger hedge that's full of holes and loops" {
@@ -65,7 +59,8 @@ test "trimming takes just the surplus from a larger hedge that's full of holes a
       .join("\n")
   })
 
-  check_trimming(texts, 1, each(none, 0, 1, 2, 4), each(none, 4))
+  bounds = Bounds { max_overhang: each(none, 0, 1, 2, 4), max_height: each(none, 4) }
+  check_trimming(texts, 1, bounds)
 }
 
 type Pattern = solid | posts | lattice | speckled
@@ -99,10 +94,8 @@ fn bytes_per_cube(
   max_overhang: MaxOverhang?,
 ) -> Int {
   var rng = random.new(1)
-  template = Template(
-    drawings_of(List.filled_by(views, _ => pattern.drawing(32, edit rng))),
-    max_overhang: max_overhang,
-  )
+  drawings = drawings_of(List.filled_by(views, _ => pattern.drawing(32, edit rng)))
+  template = Template(drawings, bounds: Bounds { max_overhang })
   var hedge = carve(template).hedge
   cubes = hedge.size()
   sim.bytes_allocated(() => trim(edit hedge, template, thickness)) / cubes

@@ -1,6 +1,6 @@
 // The squares that the report lists as missing, and the reason that it gives for each.
 import server/scenarios { run_command }
-import ../model { Moves, Sketch, SmallHeight, SmallOverhang }
+import ../model { Limits, Moves, Sketch, SmallHeight, SmallOverhang }
 import ../samples { texts_of }
 import ./helpers { check_printed, with_drawings, write_drawings }
 
@@ -25,12 +25,12 @@ fn moves_in(section: Str) -> Moves {
   moves
 }
 
-fn check_report(texts: [Text], reach: Int, may_mirror: Bool, max_overhang: Int?, max_height: Int?) {
+fn check_report(texts: [Text], reach: Int, may_mirror: Bool, limits: Limits) {
   with_drawings(() => {
     titles = ["Front", "Side", "Top"]
     var options = "--shift {reach}" + if may_mirror { "" } else { " --no-mirror" }
-    if max_overhang is some(most) { options += " --overhang {most}" }
-    if max_height is some(layers) { options += " --height {layers}" }
+    if limits.overhang is some(most) { options += " --overhang {most}" }
+    if limits.height is some(layers) { options += " --height {layers}" }
     printed = run_command("{write_drawings(texts)} {options}").stdout
     sections = printed.split_text("\n\n").list()[1..].map(section => "{section}")
     expect sections.size == texts.size
@@ -41,7 +41,7 @@ fn check_report(texts: [Text], reach: Int, may_mirror: Bool, max_overhang: Int?,
       expect max(moves[view].right.abs(), moves[view].up.abs()) <= reach
       expect may_mirror or not moves[view].is_mirrored
 
-      (findings, lost) = model.findings(stencils, view, max_overhang, max_height)
+      (findings, lost) = model.findings(stencils, view, limits)
       total = model.marks(texts[view]).size.with_noun("square", "squares")
       lines = section.lines().map(line => "{line}")
       expect lines[0] == "{titles[view]}: {lost} of {total} missing"
@@ -58,16 +58,17 @@ test "whoever makes the report's moves by hand finds just the squares that it li
   top: Sketch?,
   reach: SmallReach,
   may_mirror: Bool,
-  max_overhang: SmallOverhang,
+  most: SmallOverhang,
   layers: SmallHeight,
 ) with scenarios {
   texts = texts_of(front, side, top) else return
-  check_report(texts, reach, may_mirror, each(none, max_overhang), each(none, layers))
+  limits = Limits { overhang: each(none, most), height: each(none, layers) }
+  check_report(texts, reach, may_mirror, limits)
 }
 
 test "the report lists every missing square, even if there are hundreds" with scenarios {
   row = "#".repeat(18) + "\n"
-  check_report([row.repeat(14) + "\n" + row, row.repeat(16)], 0, false, none, none)
+  check_report([row.repeat(14) + "\n" + row, row.repeat(16)], 0, false, Limits {})
 }
 
 test "a square that only --overhang rules out has its own reason" with scenarios {

@@ -72,9 +72,10 @@ proof fn climb_bears(template: Template, seeds: Stack, reached: Stack, overhang:
 }
 
 proof fn flood_is_over(template: Template, open: Solid, tips: [Stack], overhang: Int) {
-  require is_flooded_to(template, open, tips, overhang) and permits(template.max_overhang, overhang)
+  require is_flooded_to(template, open, tips, overhang)
+    and permits(template.bounds.max_overhang, overhang)
   require tips.size == 0
-    or (template.max_overhang is some(max_overhang) and max_overhang == overhang)
+    or (template.bounds.max_overhang is some(max_overhang) and max_overhang == overhang)
   claim is_flooded(template, open)
 
   prove every cube: Cube {
