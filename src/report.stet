@@ -30,7 +30,6 @@ pub fn describe(sculpture: Sculpture, with_planting_plan: Bool = false) -> Text 
   size = hedge.size().with_noun("cube", "cubes")
   var report = "{opening}{size}, in {hedge.piece_count().with_noun("piece", "pieces")}.\n"
   unlimited = hedge_at_any_overhang(sculpture.template)
-  unclipped = sculpture.template.unclipped()
   for placement in sculpture.template.placements {
     missing = missing_squares(hedge, placement)
     total = placement.silhouette.squares().size.with_noun("square", "squares")
@@ -44,13 +43,7 @@ pub fn describe(sculpture: Sculpture, with_planting_plan: Bool = false) -> Text 
     missing_anyway =
       Set.of(if unlimited is some(full) { missing_squares(full, placement) } else { missing })
     for square in missing {
-      why = reason(
-        sculpture.template,
-        unclipped,
-        placement,
-        square,
-        missing_anyway.has(square),
-      ).text
+      why = reason(sculpture.template, placement, square, missing_anyway.has(square)).text
       report += "  row {square.row}, column {square.column}: {why}\n"
     }
   }
@@ -167,7 +160,6 @@ fn hedge_at_any_overhang(template: Template) -> Hedge? {
 
 fn reason(
   template: Template,
-  unclipped: Template,
   placement: Placement,
   square: Square,
   is_missing_at_any_overhang: Bool,
@@ -176,7 +168,6 @@ fn reason(
   proved require not could_supply(template, placement, square)
   proved require is_missing_at_any_overhang
     != could_supply_at_any_overhang(template, placement, square)
-  proved require every cube: Cube { fits(unclipped, cube) == suits_every_view(template, cube) }
 
   // Some cubes could show it without spoiling another view, and all of those are above the height.
   claim (result == :too_high)
@@ -207,7 +198,7 @@ fn reason(
   if not is_missing_at_any_overhang { return :overhanging }
   spot = placement.spot_of(square)
   if placement.view != :top and spot.up < 0 { return :buried }
-  if unclipped.has_conflict(placement, square) { return :conflict }
-  if template.has_conflict(placement, square) { return :too_high }
+  if template.has_conflict(placement, square) { return :conflict }
+  if not template.has_room_for(placement, square) { return :too_high }
   :floating
 }

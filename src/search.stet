@@ -61,11 +61,7 @@ pub fn best_template(
   to_beat = carve(as_drawn).missing_count()
   if to_beat == 0 { return as_drawn }
 
-  // Each square in conflict takes a walk through the block to find. So unless few will rule a
-  // layout out, as when the drawings nearly agree, it's quicker to flood every layout.
-  square_count = as_drawn.placements.sum(placement => placement.silhouette.squares().size)
-  is_close = 20 * to_beat < square_count
-
+  is_close = nearly_agree(as_drawn, to_beat)
   candidates = layouts(drawings, reach, may_mirror)
   scores = parallel.map(
     candidates,
@@ -76,16 +72,28 @@ pub fn best_template(
   if carve(best).missing_count() < to_beat { best } else { as_drawn }
 }
 
+// The drawings nearly agree if fewer than one square in this many is missing. It's a rule of thumb,
+// which changes only the search's speed. On a solid house, looking for squares with no room halves
+// the time if one in 125 is missing, and stops paying at about one in 30.
+const squares_per_loss = 20
+
+fn nearly_agree(as_drawn: Template, missing_count: Int) -> Bool {
+  square_count = as_drawn.placements.sum(placement => placement.silhouette.squares().size)
+  squares_per_loss * missing_count < square_count
+}
+
 // Returns the number of missing squares, or else `to_beat` if it's sure to be no fewer.
 fn score_of(template: Template, to_beat: Int, is_close: Bool) -> Int {
   claim min(result, to_beat) == min(fewest_missing(template), to_beat)
 
-  // A square in conflict is sure to be missing.
-  if is_close and has_conflicts(template, at_least: to_beat) { return to_beat }
+  // A square with no room is sure to be missing, but takes a walk through the block to find. So
+  // unless a few will rule the layout out, it's quicker to go straight to the flood.
+  if is_close and lacks_room_for(template, at_least: to_beat) { return to_beat }
   quick_missing_count(template)
 }
 
-fn has_conflicts(template: Template, at_least: Int) -> Bool {
+// Whether at least this many squares have no cube that fits.
+fn lacks_room_for(template: Template, at_least: Int) -> Bool {
   claim if result { fewest_missing(template) >= at_least }
 
   var count = 0
@@ -99,7 +107,7 @@ fn has_conflicts(template: Template, at_least: Int) -> Bool {
         <= template.placements[..views_done].sum(done => fewest_missing_from(template, done))
           + squares[..squares_done].count(done => not could_supply(template, placement, done))
 
-      if template.has_conflict(placement, square) { count += 1 }
+      if not template.has_room_for(placement, square) { count += 1 }
       if count >= at_least { return true }
     }
   }

@@ -167,13 +167,6 @@ pub fn Template.with_any_overhang(self) -> Template {
   Template { ..self, bounds: Bounds { ..@bounds, max_overhang: none } }
 }
 
-pub fn Template.unclipped(self) -> Template {
-  claim every cube: Cube { fits(result, cube) == suits_every_view(self, cube) }
-
-  block = unclipped_block(@placements[0].silhouette, @placements[1].silhouette, @layout)
-  Template { ..self, block, bounds: Bounds { ..@bounds, max_height: none } }
-}
-
 fn upright(view: View, take silhouette: Silhouette, sink: Size, is_mirrored: Bool) -> Placement {
   Placement { view, silhouette, corner: Spot { across: 0, up: -sink }, is_mirrored }
 }
@@ -217,25 +210,46 @@ pub fn Template.allows(self, cube: Cube) -> Bool {
   @block.has(cube) and @placements.all(placement => placement.covers(cube))
 }
 
-// Whether the other silhouettes and the height rule out every cube that could supply this square.
+// Whether some cube that fits would show this square, even if it couldn't stand.
+pub fn Template.has_room_for(self, placement: Placement, square: Square) -> Bool {
+  claim result == any cube: Cube { fits(self, cube) and lines_up(placement, cube, square) }
+
+  @can_show_within(@block, placement, square)
+}
+
+// Whether the other silhouettes or the ground rule out every cube that would show this square. The
+// bounds make no difference.
 pub fn Template.has_conflict(self, placement: Placement, square: Square) -> Bool {
-  claim result == not any cube: Cube { fits(self, cube) and lines_up(placement, cube, square) }
+  claim result == not any cube: Cube {
+    suits_every_view(self, cube) and lines_up(placement, cube, square)
+  }
+
+  unclipped = unclipped_block(@placements[0].silhouette, @placements[1].silhouette, @layout)
+  not @can_show_within(unclipped, placement, square)
+}
+
+// Whether one of the block's cubes would show the square without spoiling another view.
+fn Template.can_show_within(self, block: Block, placement: Placement, square: Square) -> Bool {
+  claim result == any cube: Cube {
+    block.has(cube) and suits_every_view(self, cube) and lines_up(placement, cube, square)
+  }
 
   // Under a low height, most squares miss the block altogether, and need no walk through it.
   spot = placement.spot_of(square)
-  if not @block.has(placement.view.cube_at(spot, 0)) { return true }
+  if not block.has(placement.view.cube_at(spot, 0)) { return false }
 
-  for along in 0..@block.length_along(placement.view) {
+  for along in 0..block.length_along(placement.view) {
     invariant every cube: Cube {
-      if fits(self, cube) and lines_up(placement, cube, square) {
+      if block.has(cube) and suits_every_view(self, cube) and lines_up(placement, cube, square) {
         placement.view.along_of(cube) >= along
       }
     }
 
-    if @allows(placement.view.cube_at(spot, along)) { return false }
+    cube = placement.view.cube_at(spot, along)
+    if @placements.all(other => other.covers(cube)) { return true }
   }
 
-  true
+  false
 }
 
 // Returns what's left of the block once each silhouette has been cut through it. Some of it may
