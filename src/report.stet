@@ -1,11 +1,10 @@
 // The report that tells the designer which squares the hedge doesn't show, and why.
-import ./bounds { is_too_high }
-import ./cubes { Cube, Spot, View }
-import ./hedge { Hedge }
+import ./cubes { Spot, View }
+import ./losses { Loss, Reason, losses_by_view }
 import ./planting_plan
-import ./sculpture { Sculpture, carve, could_reach_ground, could_supply, missing_squares }
+import ./sculpture { Sculpture }
 import ./silhouette { Silhouette, Square }
-import ./template { Placement, Template, fits, is_moved_by, lines_up, suits_every_view }
+import ./template { Placement, Template, is_moved_by }
 
 // Every report begins with this, which is how a later run tells it from the designer's own file.
 pub const opening = "The hedge has "
@@ -29,27 +28,31 @@ pub fn describe(sculpture: Sculpture, with_planting_plan: Bool = false) -> Text 
   hedge = sculpture.hedge
   size = hedge.size().with_noun("cube", "cubes")
   var report = "{opening}{size}, in {hedge.piece_count().with_noun("piece", "pieces")}.\n"
-  unlimited = hedge_at_any_overhang(sculpture.template)
-  for placement in sculpture.template.placements {
-    missing = missing_squares(hedge, placement)
-    total = placement.silhouette.squares().size.with_noun("square", "squares")
-    report += "\n{title(placement.view)}: {missing.size.with_commas()} of {total} missing\n"
-    moves = moves_of(sculpture.template, placement).map(move => move.text())
-    if not moves.is_empty() { report += "  It's {moves.join(" and ")}.\n" }
-    if not missing.is_empty() {
-      report += marked_drawing(placement.silhouette, Set.of(missing))
-    }
-
-    missing_anyway =
-      Set.of(if unlimited is some(full) { missing_squares(full, placement) } else { missing })
-    for square in missing {
-      why = reason(sculpture.template, placement, square, missing_anyway.has(square)).text
-      report += "  row {square.row}, column {square.column}: {why}\n"
-    }
+  for view, lost in losses_by_view(sculpture) {
+    placement = sculpture.template.placements[view]
+    report += "\n" + describe_view(placement, moves_of(sculpture.template, placement), lost)
   }
 
   if with_planting_plan { report += "\n" + planting_plan.describe(sculpture) }
   report
+}
+
+fn describe_view(placement: Placement, moves: [Move], lost: [Loss]) -> Text {
+  total = placement.silhouette.squares().size.with_noun("square", "squares")
+  var text = "{title(placement.view)}: {lost.size.with_commas()} of {total} missing\n"
+  if not moves.is_empty() {
+    text += "  It's {moves.map(move => move.text()).join(" and ")}.\n"
+  }
+
+  if not lost.is_empty() {
+    text += marked_drawing(placement.silhouette, Set.of(lost.map(loss => loss.square)))
+  }
+
+  for loss in lost {
+    text += "  row {loss.square.row}, column {loss.square.column}: {reason_text(loss.reason)}\n"
+  }
+
+  text
 }
 
 // A negative shift goes the other way.
@@ -128,77 +131,10 @@ fn marked_drawing(silhouette: Silhouette, missing: Set<Square>) -> Text {
   drawing
 }
 
-table Reason  | text: Str {
-  buried      | "it's below the ground"
-  conflict    | "its cubes would spoil another view"
-  too_high    | "its cubes would be too high"
-  floating    | "its cubes would float"
-  overhanging | "its cubes would overhang too far"
-}
-
-spec fn could_supply_at_any_overhang(
-  template: Template,
-  placement: Placement,
-  square: Square,
-) -> Bool {
-  any cube: Cube {
-    lines_up(placement, cube, square) and could_reach_ground(template, cube)
-  }
-}
-
-// Returns what would stand at the same height with no limit on overhangs, or none if there's no
-// limit to lift.
-fn hedge_at_any_overhang(template: Template) -> Hedge? {
-  claim (result is none) == (template.bounds.max_overhang is none)
-  claim if result is some(full) {
-    every cube: Cube { full.has(cube) == could_reach_ground(template, cube) }
-  }
-
-  if template.bounds.max_overhang is none { return none }
-  carve(template.with_any_overhang()).hedge
-}
-
-fn reason(
-  template: Template,
-  placement: Placement,
-  square: Square,
-  is_missing_at_any_overhang: Bool,
-) -> Reason {
-  // Only a square that no cube could supply is given a reason.
-  proved require not could_supply(template, placement, square)
-  proved require is_missing_at_any_overhang
-    != could_supply_at_any_overhang(template, placement, square)
-
-  // Some cubes could show it without spoiling another view, and all of those are above the height.
-  claim (result == :too_high)
-    == ((any cube: Cube {
-      lines_up(placement, cube, square) and suits_every_view(template, cube)
-    })
-      and every cube: Cube {
-        if lines_up(placement, cube, square) and suits_every_view(template, cube) {
-          is_too_high(cube, template.bounds)
-        }
-      })
-
-  // Since no cube can supply it, one that fits is beyond the limit or has no way to the ground.
-  claim (result == :overhanging) == could_supply_at_any_overhang(template, placement, square)
-  claim (result is :floating | :overhanging)
-    == any cube: Cube { lines_up(placement, cube, square) and fits(template, cube) }
-
-  claim if result == :buried {
-    every cube: Cube {
-      if lines_up(placement, cube, square) { cube.z < 0 }
-    }
-  }
-
-  claim if result == :conflict {
-    any cube: Cube { lines_up(placement, cube, square) and cube.z >= 0 }
-  }
-
-  if not is_missing_at_any_overhang { return :overhanging }
-  spot = placement.spot_of(square)
-  if placement.view != :top and spot.up < 0 { return :buried }
-  if template.has_conflict(placement, square) { return :conflict }
-  if not template.has_room_for(placement, square) { return :too_high }
-  :floating
+table reason_text(reason: Reason) -> Str {
+  :buried      => "it's below the ground"
+  :conflict    => "its cubes would spoil another view"
+  :too_high    => "its cubes would be too high"
+  :floating    => "its cubes would float"
+  :overhanging => "its cubes would overhang too far"
 }

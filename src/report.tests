@@ -34,11 +34,8 @@ test "if nothing can stand, every square is missing" {
 }
 
 test "a cube that hung from above the height floats, with or without an overhang limit" {
-  hook = Template(two("###/#.#/#..", "#/#/#"), bounds: Bounds {
-    max_overhang: each(none, 0, 9),
-    max_height: 2,
-  })
-
+  bounds = Bounds { max_overhang: each(none, 0, 9), max_height: 2 }
+  hook = Template(two("###/#.#/#..", "#/#/#"), Layout {}, bounds)
   expect describe(carve(hook)).contains("row 2, column 3: its cubes would float")
 }
 

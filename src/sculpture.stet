@@ -99,6 +99,12 @@ pub spec fn unsupplied_count(hedge: Hedge, placement: Placement) -> Int {
   placement.silhouette.squares().count(square => not supplies(hedge, placement, square))
 }
 
+pub fn supplied_squares(hedge: Hedge, placement: Placement) -> Set<Square> {
+  claim every square: Square { result.has(square) == supplies(hedge, placement, square) }
+
+  Set.of(hedge.cubes().map(cube => placement.square_of(cube)))
+}
+
 // Returns the squares of one silhouette that no cube supplies.
 pub fn missing_squares(hedge: Hedge, placement: Placement) -> List<Square> {
   claim every square: Square {
@@ -110,8 +116,7 @@ pub fn missing_squares(hedge: Hedge, placement: Placement) -> List<Square> {
   claim is_in_reading_order(result)
   claim result.size == unsupplied_count(hedge, placement)
 
-  shown = Set.of(hedge.cubes().map(cube => placement.square_of(cube)))
-  prove every square: Square { shown.has(square) == supplies(hedge, placement, square) }
+  shown = supplied_squares(hedge, placement)
   placement.silhouette.squares().filter(square => not shown.has(square))
 }
 
