@@ -284,7 +284,7 @@ pub fn Hedge.cut_if_loose(edit self, cube: Cube) -> Bool {
       or any other, lower in @ranks { other != cube and touches(held, other) and lower < rank }
   }
 
-  if not release(edit @overhangs, cube) { return false }
+  if not cut_from_overhangs(edit @overhangs, cube) { return false }
   @ranks.swap_remove(cube)
   proof roots_stay_apart(old @ranks, (old @ranks).keys(), @ranks)
   proof pigeonhole(roots_of(self), root => root, roots_of(old self))
@@ -292,8 +292,9 @@ pub fn Hedge.cut_if_loose(edit self, cube: Cube) -> Bool {
   true
 }
 
-// The last check before a cut. If the limit lets the cube go, this takes it out of the overhangs.
-fn release(edit overhangs: Overhangs?, cube: Cube) -> Bool {
+// Returns false, and cuts nothing, if another cube would overhang too far. The cut can't be undone,
+// so this has to be the last thing that could keep the cube.
+fn cut_from_overhangs(edit overhangs: Overhangs?, cube: Cube) -> Bool {
   claim overhangs?.max_overhang == (old overhangs)?.max_overhang
   claim if old overhangs is some(before) and overhangs is some(after) {
     every other: Cube {
@@ -321,17 +322,16 @@ pub fn Hedge.cut_if_rest_stands(edit self, cube: Cube) -> Bool {
 
   rank = @ranks.get(cube) else return false
 
-  // The limit is asked first, since it keeps long loops in the hedge, which are slow to search.
-  if edit @overhangs is some(limited) and not limited.cut_if_rest_holds(cube, is_dry_run: true) {
-    return false
-  }
+  // The overhang limit is asked first, since it keeps long loops in the hedge, which are slow to
+  // search. It can't make its cut yet, because the search may still find that the cube has to stay.
+  if edit @overhangs is some(limited) and not limited.would_hold_without(cube) { return false }
 
   if rank > 0 and cube.neighbors().any(neighbor => @hangs_from(neighbor, cube)) { return false }
 
   branch = @branch_of(cube)
   regrown = @regrow(branch, cube)
   if not branch.all(other => other == cube or regrown.has(other)) { return false }
-  if not release(edit @overhangs, cube) { return false }
+  if not cut_from_overhangs(edit @overhangs, cube) { return false }
 
   @ranks.swap_remove(cube)
   for other, new_rank in regrown { @ranks[other] = new_rank }

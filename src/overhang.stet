@@ -68,36 +68,64 @@ pub fn Overhangs.new(room: Set<Cube>, max_overhang: MaxOverhang) -> Overhangs {
 
 pub fn Overhangs.has(self, cube: Cube) -> Bool { @counts.has(cube) }
 
-// Removes the cube unless another would then exceed the limit. Only the cubes whose best ways all
-// led through it are counted again. A dry run gives the same answer, but removes nothing.
-pub fn Overhangs.cut_if_rest_holds(edit self, cube: Cube, is_dry_run: Bool = false) -> Bool {
+// Removes the cube unless another would then exceed the limit.
+pub fn Overhangs.cut_if_rest_holds(edit self, cube: Cube) -> Bool {
   require @has(cube)
   claim @max_overhang == old @max_overhang
   claim every other: Cube {
-    @has(other) == ((old self).has(other) and not (result and not is_dry_run and other == cube))
+    @has(other) == ((old self).has(other) and not (result and other == cube))
   }
 
-  branch = take_branch(edit @counts, cube)
-  rest = branch.keys().filter(other => other != cube)
-  border = rest.flat_map(other => other.neighbors().filter(neighbor => @counts.has(neighbor)))
-  settle(edit @counts, border, Set.of(rest), @max_overhang)
-  rest_holds = rest.all(other => @counts.has(other))
-  if rest_holds and not is_dry_run { return true }
+  Recount { former, rest_holds } = cut_and_recount(edit @counts, cube, @max_overhang)
+  if rest_holds { return true }
 
-  prove every other: Cube {
-    branch.has(other) or @counts.get(other) == (old @counts).get(other)
-  }
+  restore(edit @counts, former)
+  proof sound_if_restored(old @counts, @counts, @max_overhang)
+  false
+}
 
-  for other, count in branch {
-    invariant every each: Cube {
-      _rest.has(each) or @counts.get(each) == (old @counts).get(each)
-    }
+// Whether the others would all keep within the limit. It tries the cut, and always undoes it.
+pub fn Overhangs.would_hold_without(edit self, cube: Cube) -> Bool {
+  require @has(cube)
+  claim @max_overhang == old @max_overhang
+  claim every other: Cube { @has(other) == (old self).has(other) }
 
-    @counts[other] = count
-  }
-
+  Recount { former, rest_holds } = cut_and_recount(edit @counts, cube, @max_overhang)
+  restore(edit @counts, former)
   proof sound_if_restored(old @counts, @counts, @max_overhang)
   rest_holds
+}
+
+// `former` has the counts that undo the cut. The rest holds if only the stem was lost.
+data Recount { former: Counts, rest_holds: Bool }
+
+// Takes out the stem, and counts again just the cubes whose best ways all led through it.
+fn cut_and_recount(edit counts: Counts, stem: Cube, max_overhang: MaxOverhang) -> Recount {
+  proved require is_sound(counts, max_overhang)
+  claim is_sound(counts, max_overhang)
+  claim if result.rest_holds {
+    every cube: Cube {
+      counts.has(cube) == ((old counts).has(cube) and cube != stem)
+    }
+  }
+
+  claim every cube: Cube {
+    (old counts).get(cube) == (result.former.get(cube) else counts.get(cube))
+  }
+
+  branch = take_branch(edit counts, stem)
+  rest = branch.keys().filter(cube => cube != stem)
+  border = rest.flat_map(cube => cube.neighbors().filter(neighbor => counts.has(neighbor)))
+  settle(edit counts, border, Set.of(rest), max_overhang)
+  Recount { former: branch, rest_holds: rest.all(cube => counts.has(cube)) }
+}
+
+fn restore(edit counts: Counts, former: Counts) {
+  claim every cube: Cube {
+    counts.get(cube) == (former.get(cube) else (old counts).get(cube))
+  }
+
+  for cube, count in former { counts[cube] = count }
 }
 
 // Whether each of the whole's counts is in just one of the two parts, which have no others.

@@ -36,7 +36,7 @@ test "a cut is refused just if another cube would exceed the limit" (
   for (x, y, z) in order {
     rest = places.filter(place => place != (x, y, z))
     could_go = model.standing(rest, max_overhang) == rest
-    expect overhangs.cut_if_rest_holds(Cube { x, y, z }, is_dry_run: true) == could_go
+    expect overhangs.would_hold_without(Cube { x, y, z }) == could_go
     expect overhangs.cut_if_rest_holds(Cube { x, y, z }) == could_go
     if could_go { places = rest }
     expect by_place(overhangs.counts) == model.overhangs(places)
