@@ -81,7 +81,7 @@ pub fn save(path: Path, scene: Scene, stills: [Still], size: PictureSize, summar
   folder = io.Folder.open_or_create(path)
   _lock = folder.lock()
   check_in_place(folder, path)
-  if not clear_report(folder) { fail NotAReport { path: folder.name_of(report_name) } }
+  remove_report(folder)
   for name in folder.list_names() {
     if is_frame(name) { folder.remove(name, durable: false) }
   }
@@ -105,7 +105,7 @@ pub fn save(path: Path, scene: Scene, stills: [Still], size: PictureSize, summar
 
   // The lock only holds back other runs, so the film may have been disturbed since that check.
   check_film(folder, path, frames) catch e {
-    _ = clear_report(folder)
+    remove_report(folder) catch NotAReport(_) {}  // Notes that have taken its place are kept.
     fail e
   }
 }
@@ -119,15 +119,13 @@ fn find_report(folder: io.Folder) -> Finding {
   if start == report.opening.bytes { :replaceable } else { :not_a_report }
 }
 
-// Frees the report's name, durably. Returns false, and changes nothing, if someone's file has it.
-fn clear_report(folder: io.Folder) -> Bool {
+// Removes any report, durably. It fails, and changes nothing, if someone's own file has that name.
+fn remove_report(folder: io.Folder) {
   match find_report(folder) {
-    :not_a_report => return false
+    :not_a_report => fail NotAReport { path: folder.name_of(report_name) }
     :replaceable => folder.remove(report_name)
     :absent => folder.sync()  // A run may have been killed before it could sync the removal.
   }
-
-  true
 }
 
 // Each frame's name, and how its file looked once it was written.
@@ -137,6 +135,9 @@ fn write_frame(folder: io.Folder, name: Str, picture: [u8]) -> io.Stat {
   // A killed `save_new` would leave a hidden file, which the next run wouldn't know to remove.
   file = folder.create_new(name, replacing: none)
   file.add(picture)
+
+  // Someone may already have cut the file short. With the size that it should have, and not the one
+  // that it has, `check_film` notices that too.
   io.Stat { ..file.stat(), size: picture.size }
 }
 
