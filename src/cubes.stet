@@ -84,23 +84,3 @@ pub fn Block.length_along(self, view: View) -> Size {
     :top => @height
   }
 }
-
-pub fn Block.volume(self) -> Int { @width * @depth * @height }
-
-// Numbers the block's cubes from 0, for a list that has an item for each.
-pub fn Block.index_of(self, cube: Cube) -> Int {
-  claim result == @number_of(cube)
-
-  (cube.z * @depth + cube.y) * @width + cube.x
-}
-
-pub spec fn Block.number_of(self, cube: Cube) -> Int {
-  opaque
-
-  (cube.z * @depth + cube.y) * @width + cube.x
-}
-
-pub proof fn numbers_differ(block: Block, a: Cube, b: Cube) {
-  require block.has(a) and block.has(b) and block.number_of(a) == block.number_of(b)
-  claim a == b
-}

@@ -4,7 +4,7 @@ part proofs/rounds
 import ./bits
 import ./cubes { Cube, touches }
 import ./overhang { permits }
-import ./sculpture { could_stand, could_supply, fewest_missing, fewest_missing_from }
+import ./sculpture { could_stand, fewest_missing, fewest_missing_from }
 import ./stacks { Solid, Stack }
 import ./template { Placement, Template, fits, fitting }
 import ./ways { is_directly_on, overhangs_at_most }

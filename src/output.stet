@@ -1,6 +1,6 @@
 // The output folder, which holds one run's frames and its report.
 import io
-import ./render { Scene, PictureSize }
+import ./render { PictureSize, Scene }
 import ./report
 import ./turntable { Still }
 

@@ -1,6 +1,6 @@
 // Finds the first cube that a ray meets.
 import shading { Vec3, vec3 }
-import ./cubes { Block, Cube, numbers_differ }
+import ./cubes { Block, Cube }
 
 pub data Ray { origin: Vec3, direction: Vec3 }
 
@@ -16,19 +16,19 @@ pub fn Grid.new(block: Block, cubes: [Cube]) -> Grid {
   require cubes.all(cube => block.has(cube))
   claim every cube: Cube { result.has(cube) == cubes.has(cube) }
 
-  var is_filled = List.filled(block.volume(), false)
+  var is_filled = List.filled(block.width * block.depth * block.height, false)
   for done, cube in cubes {
     invariant every other: Cube {
       if block.has(other) {
-        (is_filled.get(block.number_of(other)) == true) == cubes[..done].has(other)
+        (is_filled.get(number_of(block, other)) == true) == cubes[..done].has(other)
       }
     }
 
-    is_filled[block.index_of(cube)] = true
+    is_filled[index_of(block, cube)] = true
 
     // That fills no other cube.
     prove every other: Cube {
-      if block.has(other) and block.number_of(other) == block.number_of(cube) { other == cube }
+      if block.has(other) and number_of(block, other) == number_of(block, cube) { other == cube }
     } by {
       numbers_differ(block, other, cube)
     }
@@ -37,7 +37,27 @@ pub fn Grid.new(block: Block, cubes: [Cube]) -> Grid {
   Grid { block, is_filled }
 }
 
-pub fn Grid.has(self, cube: Cube) -> Bool { @block.has(cube) and @is_filled[@block.index_of(cube)] }
+pub fn Grid.has(self, cube: Cube) -> Bool {
+  @block.has(cube) and @is_filled[index_of(@block, cube)]
+}
+
+// Numbers the block's cubes from 0, for a list that has an item for each.
+fn index_of(block: Block, cube: Cube) -> Int {
+  claim result == number_of(block, cube)
+
+  (cube.z * block.depth + cube.y) * block.width + cube.x
+}
+
+spec fn number_of(block: Block, cube: Cube) -> Int {
+  opaque
+
+  (cube.z * block.depth + cube.y) * block.width + cube.x
+}
+
+proof fn numbers_differ(block: Block, a: Cube, b: Cube) {
+  require block.has(a) and block.has(b) and number_of(block, a) == number_of(block, b)
+  claim a == b
+}
 
 const axes = [vec3(1, 0, 0), vec3(0, 1, 0), vec3(0, 0, 1)]
 
