@@ -1,14 +1,10 @@
 #!/usr/bin/env python3
 # Plants the samples from their printed plans, as a gardener would. What grows has to keep within
-# the limit and the height, and to be the hedge that the rest of the report describes.
-import os
+# --overhang and --height, and to be the hedge that the rest of the report describes.
 import re
-import resource
-import subprocess
 from collections import deque
-from pathlib import Path
 
-SAMPLES = Path(__file__).resolve().parent.parent / "drawings"
+from harness import HEART, RABBIT, TEAPOT, run
 
 
 def planted(layers):
@@ -38,17 +34,18 @@ def longest_overhang(cubes):
 
 
 # Returns the longest overhang, and the number of squares that are missing.
-def check(names, limit, height=None):
-    files = [SAMPLES / f"{name}.txt" for name in names]
-    options = ["--plan"] + ([] if limit is None else ["--overhang", str(limit)])
-    options += [] if height is None else ["--height", str(height)]
-    report = subprocess.check_output([os.environ["PROGRAM"], *files, *options], text=True)
-    heading, *layers = report.split("\n\n")[1 + len(names) :]
+def check(drawings, overhang=None, height=None):
+    options = "--plan" + ("" if overhang is None else f" --overhang {overhang}")
+    options += "" if height is None else f" --height {height}"
+
+    # The slowest run takes under two seconds of CPU time.
+    report = run(drawings, options, max_cpu_seconds=20).report
+    heading, *layers = report.split("\n\n")[1 + len(drawings) :]
     cubes = planted(layers)
     assert report.startswith(f"The hedge has {len(cubes):,} cubes")
 
     longest, plants = longest_overhang(cubes), sum(z == 0 for _, _, z in cubes)
-    assert limit is None or longest <= limit
+    assert overhang is None or longest <= overhang
     assert height is None or all(z < height for _, _, z in cubes)
     assert heading.splitlines() == [
         f"Plan: 24 wide, 34 deep, {max(z for _, _, z in cubes) + 1} high",
@@ -56,24 +53,21 @@ def check(names, limit, height=None):
     ]
 
     tallies = re.findall(r"(\d+) of (\d+) squares missing", report)
-    assert len(tallies) == len(names)
+    assert len(tallies) == len(drawings)
     for (missing, total), (across, up) in zip(tallies, [(0, 2), (1, 2), (0, 1)]):
         assert len({(cube[across], cube[up]) for cube in cubes}) == int(total) - int(missing)
     return longest, sum(int(missing) for missing, _ in tallies)
 
 
-# The slowest run takes under two seconds of CPU time.
-resource.setrlimit(resource.RLIMIT_CPU, (20, 20))
-
-assert check(["rabbit", "teapot"], None) == (35, 0)
-for limit in range(37):
-    _, missing = check(["rabbit", "teapot"], limit)
-    assert (missing == 0) == (limit >= 12)
-for limit in [0, 1, 4, 12, 30, None]:
-    check(["rabbit", "teapot", "heart"], limit)
+assert check([RABBIT, TEAPOT]) == (35, 0)
+for overhang in range(37):
+    _, missing = check([RABBIT, TEAPOT], overhang=overhang)
+    assert (missing == 0) == (overhang >= 12)
+for overhang in [0, 1, 4, 12, 30, None]:
+    check([RABBIT, TEAPOT, HEART], overhang=overhang)
 for height in range(1, 26):
-    _, missing = check(["rabbit", "teapot"], None, height)
+    _, missing = check([RABBIT, TEAPOT], height=height)
     assert (missing == 0) == (height >= 24)
 for height in [1, 12, 23]:
-    for limit in [0, 4, None]:
-        check(["rabbit", "teapot", "heart"], limit, height)
+    for overhang in [0, 4, None]:
+        check([RABBIT, TEAPOT, HEART], overhang=overhang, height=height)

@@ -2,17 +2,10 @@
 # Reads the frames that the built program saves, as a viewer would. In each pause, the green squares
 # have to be exactly those of the drawing that the report doesn't list as missing.
 import itertools
-import os
 import re
-import subprocess
 from pathlib import Path
 
-SAMPLES = Path(__file__).resolve().parent.parent / "drawings"
-
-
-def sample(name, scale=1):
-    rows = (SAMPLES / f"{name}.txt").read_text().split()
-    return ["".join(mark * scale for mark in row) for row in rows for _ in range(scale)]
+from harness import HEART, RABBIT, TEAPOT, enlarged, run
 
 
 def paused_frames(folder):
@@ -61,12 +54,8 @@ def check_reveal(drawing, section, frame):
     assert seen == expected, f"these squares differ: {sorted(seen ^ expected)}"
 
 
-def check(name, drawings, *limit):
-    files = [Path(f"{name}-{view}.txt") for view in range(len(drawings))]
-    for file, drawing in zip(files, drawings):
-        file.write_text("\n".join(drawing))
-    options = ["--out", name, "--size", "600", "--turn", "1", "--pause", "2", *limit]
-    report = subprocess.check_output([os.environ["PROGRAM"], *files, *options], text=True)
+def check(name, drawings, options=""):
+    report = run(drawings, f"--out {name} --size 600 --turn 1 --pause 2 {options}").report
     assert Path(name, "report.txt").read_text() == report
 
     sections, frames = report.split("\n\n")[1:], paused_frames(Path(name))
@@ -76,12 +65,11 @@ def check(name, drawings, *limit):
     return report
 
 
-assert "column" not in check("two", [sample("rabbit"), sample("teapot")])
-assert "spoil" in check("three", [sample("rabbit"), sample("teapot"), sample("heart")])
+assert "column" not in check("two", [RABBIT, TEAPOT])
+assert "spoil" in check("three", [RABBIT, TEAPOT, HEART])
 assert "mirrored" in check("mirrored", [["#..", "###"], ["#..", "###"], ["###", "..#", "..#"]])
 assert "float" in check("floating", [[".#.", "...", "###"], ["##", "#.", "##"]])
-assert "overhang" in check("limited", [sample("rabbit"), sample("teapot")], "--overhang", "4")
-for height in ["1", "12"]:
-    drawings = [sample("rabbit"), sample("teapot"), sample("heart")]
-    assert "too high" in check(f"clipped-{height}", drawings, "--height", height)
-assert "sunk" in check("large", [sample(name, 2) for name in ["rabbit", "teapot", "heart"]])
+assert "overhang" in check("limited", [RABBIT, TEAPOT], "--overhang 4")
+for height in [1, 12]:
+    assert "too high" in check(f"clipped-{height}", [RABBIT, TEAPOT, HEART], f"--height {height}")
+assert "sunk" in check("large", enlarged([RABBIT, TEAPOT, HEART], 2))
